@@ -1,0 +1,169 @@
+// The second rule: every lost corner has enough recorded distances from earlier landmarks to
+// identify it.
+import ./land { Length, Spot, X, Y, knot }
+import ./rope { Knots }
+
+// A recorded distance is a whole number of knots, and is right to within this much.
+pub const slack = knot / 25
+
+// Spots that are this close together count as the same place.
+pub const stride = knot / 4
+
+pub type Slack = Int where 0 <= it <= knot
+
+// A corner was this many knots from the landmark numbered `from`, which truly stood at `origin`.
+pub data Clue { from: Size, origin: Spot, knots: Knots }
+
+// A stone has no clues, and a lost corner has some.
+pub data Landmark { spot: Spot, clues: List<Clue> = [] }
+
+// The stones come first, and then the lost corners in the order that they're to be found.
+pub type Record { pub readonly landmarks: List<Landmark>, pub readonly stone_count: Size }
+  claim @stone_count <= @landmarks.size
+  claim every i in @stone_count..@landmarks.size {
+    every clue in @landmarks[i].clues {
+      clue.from < i and @landmarks[clue.from].spot == clue.origin
+    }
+  }
+  claim every i in @stone_count..@landmarks.size { is_identified(@landmarks[i]) }
+
+// The corner fits its clues, and nowhere else on the land does.
+spec fn is_identified(corner: Landmark) -> Bool {
+  fits(corner.spot, corner.clues, slack)
+    and (every spot: Spot {
+      if fits(spot, corner.clues, slack) { spot.is_within(stride, corner.spot) }
+    })
+}
+
+pub fn Record.new(stones: [Spot]) -> Record {
+  Record { landmarks: stones.map(spot => Landmark { spot }), stone_count: stones.size }
+}
+
+pub fn Record.corner_count(self) -> Size { @landmarks.size - @stone_count }
+
+// Returns false, and adds nothing, unless the corner's clues identify it.
+pub fn Record.add(edit self, corner: Landmark) -> Bool {
+  for clue in corner.clues {
+    if @landmarks.get(clue.from)?.spot != clue.origin { return false }
+  }
+
+  if not fits(corner.spot, corner.clues, slack) { return false }
+  if not corner.has_no_rival(slack, stride) { return false }
+  @landmarks.push(corner)
+  true
+}
+
+pub fn Clue.fits(self, spot: Spot, within: Slack) -> Bool {
+  (short, long) = (@knots * knot - within, @knots * knot + within)
+  short * short <= spot.squared_distance(@origin) <= long * long
+}
+
+fn fits(spot: Spot, clues: [Clue], within: Slack) -> Bool {
+  clues.all(clue => clue.fits(spot, within))
+}
+
+// Whether all the spots that fit the clues, to `within`, are `near` the corner.
+pub fn Landmark.has_no_rival(self, within: Slack, near: Length) -> Bool {
+  claim if result {
+    every spot: Spot {
+      if fits(spot, @clues, within) { spot.is_within(near, @spot) }
+    }
+  }
+
+  whole = Plot { west: 0, east: land.width * knot, north: 0, south: land.height * knot }
+  @has_no_rival_in(whole, within, near)
+}
+
+// There are billions of spots, so this clears a whole plot at once where it can, and otherwise
+// halves it.
+fn Landmark.has_no_rival_in(self, plot: Plot, within: Slack, near: Length) -> Bool {
+  claim if result {
+    every spot: Spot {
+      if plot.has(spot) and fits(spot, @clues, within) { spot.is_within(near, @spot) }
+    }
+  }
+
+  if plot.squared_distances(@spot).1 <= near * near { return true }
+  for clue in @clues {
+    if clue.misses(plot, within) { return true }
+  }
+
+  (first, second) = plot.halves() else return false
+  @has_no_rival_in(first, within, near) and @has_no_rival_in(second, within, near)
+}
+
+fn Clue.misses(self, plot: Plot, within: Slack) -> Bool {
+  claim if result {
+    every spot: Spot {
+      if plot.has(spot) { not @fits(spot, within) }
+    }
+  }
+
+  (short, long) = (@knots * knot - within, @knots * knot + within)
+  (least, most) = plot.squared_distances(@origin)
+  most < short * short or least > long * long
+}
+
+// A rectangle of spots, with its edges.
+type Plot { west: X, east: X, north: Y, south: Y }
+
+spec fn Plot.has(self, spot: Spot) -> Bool {
+  @west <= spot.x <= @east and @north <= spot.y <= @south
+}
+
+// This is none for a single spot.
+fn Plot.halves(self) -> (Plot, Plot)? {
+  claim if result is some((first, second)) {
+    every spot: Spot {
+      if @has(spot) { first.has(spot) or second.has(spot) }
+    }
+  }
+
+  if @east - @west > max(@south - @north, 0) {
+    middle = (@west + @east) / 2
+    (Plot { ..self, east: middle }, Plot { ..self, west: middle + 1 })
+  } else if @south > @north {
+    middle = (@north + @south) / 2
+    (Plot { ..self, south: middle }, Plot { ..self, north: middle + 1 })
+  } else {
+    none
+  }
+}
+
+// The least and the greatest squared distance from `origin` to a spot of the plot.
+fn Plot.squared_distances(self, origin: Spot) -> (Int, Int) {
+  claim every spot: Spot {
+    if @has(spot) { result.0 <= spot.squared_distance(origin) <= result.1 }
+  }
+
+  across = squares_between(@west - origin.x, @east - origin.x)
+  down = squares_between(@north - origin.y, @south - origin.y)
+  prove every spot: Spot {
+    if @has(spot) {
+      across.0 + down.0 <= spot.squared_distance(origin) <= across.1 + down.1
+    }
+  } by {
+    bounds_square(@west - origin.x, spot.x - origin.x, @east - origin.x)
+    bounds_square(@north - origin.y, spot.y - origin.y, @south - origin.y)
+  }
+
+  (across.0 + down.0, across.1 + down.1)
+}
+
+// The least and the greatest square of the numbers from `low` to `high`.
+fn squares_between(low: Int, high: Int) -> (Int, Int) {
+  least = if low > 0 { low * low } else if high < 0 { high * high } else { 0 }
+  (least, max(low * low, high * high))
+}
+
+proof fn bounds_square(low: Int, n: Int, high: Int) {
+  claim if low <= n <= high {
+    squares_between(low, high).0 <= n * n <= squares_between(low, high).1
+  }
+
+  if low <= n <= high {
+    if low > 0 { land.squares_keep_order(low, n) }
+    if high < 0 { land.squares_keep_order(high, n) }
+    if n < 0 { land.squares_keep_order(n, low) } else { land.squares_keep_order(n, high) }
+  }
+}
