@@ -1,0 +1,33 @@
+fn is_convex_and_clockwise(corners: [Vector]) -> Bool {
+  corners.size.all_below(i => {
+    (a, b, c) = (corners[i], corners[(i + 1) % corners.size], corners[(i + 2) % corners.size])
+    (b - a).quarter_turned().along(c - b) > 0.0
+  })
+}
+
+test "every flood leaves a village that can be surveyed" (village: Village, seed: u32) {
+  set_time_limit(120s)
+  estate = recede(village, seed)
+  landmarks = estate.record.landmarks
+  expect landmarks.size == (village.columns + 1) * (village.rows + 1)
+  expect estate.record.stone_count == village.stones
+  expect estate.fields.size == village.columns * village.rows
+
+  for field in estate.fields {
+    expect is_convex_and_clockwise(field.corners.map(i => landmarks[i].spot.position()))
+  }
+
+  for corner in landmarks[village.stones..] {
+    expect 2 <= corner.clues.size <= 3
+    expect Set.of(corner.clues.map(clue => clue.from)).size == corner.clues.size
+    for clue in corner.clues {
+      distance = landmarks[clue.from].spot.position().distance_to(corner.spot.position())
+      expect distance.is_near(F64(clue.knots), 0.0401)
+    }
+  }
+}
+
+test "a seed decides the estate" {
+  expect recede(:waset, 1) == recede(:waset, 1)
+  expect recede(:waset, 1) != recede(:waset, 2)
+}
