@@ -1,0 +1,50 @@
+// The third rule: farmers complain according to the area that they actually lost.
+import ./land
+import ./polygon { Patch }
+
+const whole_land = land.width * land.height * 10
+
+// An area, in tenths of a square knot. That's how it's shown, so the figure beside a farmer's face
+// is the very one that set their mood.
+pub type Area = Int where 0 <= it <= whole_land
+
+pub type Mood = delighted | content | grumbling | angry | furious
+
+pub table mood_after(lost: Area) -> Mood {
+  0..=9    => :delighted
+  10..=24  => :content
+  25..=59  => :grumbling
+  60..=149 => :angry
+  else     => :furious
+}
+
+// Nobody complains who has lost nothing, and whoever has lost more is at least as cross.
+claim mood_after(0) == :delighted
+
+claim every less: Area {
+  every more: Area {
+    if less <= more { Int(mood_after(less)) <= Int(mood_after(more)) }
+  }
+}
+
+pub type Complaint { pub readonly lost: Area, pub readonly gained: Area, pub readonly mood: Mood }
+  // However much ground a farmer gains on one side, it doesn't make up for a loss on another.
+  claim @mood == mood_after(@lost)
+
+pub fn Complaint.new(patches: [Patch]) -> Complaint {
+  lost = area_of(lost_patches(patches))
+  gained = area_of(patches.filter(patch => patch.is_owned and not patch.was_owned))
+  Complaint { lost, gained, mood: mood_after(lost) }
+}
+
+pub fn lost_patches(patches: [Patch]) -> List<Patch> {
+  patches.filter(patch => patch.was_owned and not patch.is_owned)
+}
+
+fn area_of(patches: [Patch]) -> Area {
+  var total = 0.0
+  for patch in patches { total += patch.area }
+  (total * 10.0).round().to_int_clamped(0, whole_land)
+}
+
+pub fn square_knots(area: Int) -> Text { "{area / 10}.{area % 10}" }
