@@ -1,3 +1,5 @@
+import math { pi, tau }
+
 // A position or a velocity, measured in knots. East is +x and south is +y.
 pub data Vector { x: F64 = 0.0, y: F64 = 0.0 }
 pub Vector is vector
@@ -20,3 +22,6 @@ pub fn Vector.direction(self) -> Vector {
 }
 
 pub fn Vector.at_most(self, length: F64) -> Vector { @direction() * min(@length(), length) }
+
+// The shorter turn from one angle to another, which is positive if it's clockwise.
+pub fn turn_between(from: F64, to: F64) -> F64 { (to - from + pi).floor_mod(tau) - pi }
