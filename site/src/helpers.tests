@@ -1,5 +1,26 @@
+import ./flood { Estate, Field }
 import ./land { Spot }
+import ./record { Clue, Landmark, Record }
 import ./vector { Vector }
 
 // The spot that's this many knots east and south of the land's corner.
 pub fn at(x: F64, y: F64) -> Spot { Spot.nearest(Vector { x, y }) }
+
+// Two fields of 6 by 8 knots, side by side. Landmarks 4 and 5 are lost.
+//
+//     0 - 1 - 2
+//     |   |   |
+//     3 - 4 - 5
+pub fn two_fields() -> Estate {
+  var record = Record([at(2.0, 1.0), at(8.0, 1.0), at(14.0, 1.0), at(2.0, 9.0)])
+  for (spot, lengths) in [
+    (at(8.0, 9.0), [(0, 10), (1, 8), (3, 6)]),
+    (at(14.0, 9.0), [(4, 6), (2, 8), (1, 10)]),
+  ] {
+    clues =
+      lengths.map(((from, knots)) => Clue { from, origin: record.landmarks[from].spot, knots })
+    expect record.add(Landmark { spot, clues })
+  }
+
+  Estate { record, fields: [Field { corners: [0, 1, 4, 3] }, Field { corners: [1, 2, 5, 4] }] }
+}

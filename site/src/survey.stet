@@ -1,0 +1,128 @@
+// One village's survey, from the first hook to the last stake. A post is anything that can anchor
+// the rope: a stone, or a stake that she has dropped. Posts are numbered as the landmarks are.
+import ./flood { Estate }
+import ./grooves { Grooves }
+import ./land { Spot, knot }
+import ./ring { Ring }
+import ./rope { Knots, Tether }
+import ./runner { Runner, Steering }
+import ./vector { Vector }
+
+// How far she can throw the rope's loop, in knots.
+const throw = 2.5
+
+// Longer steps would make her skid differently on a slow screen.
+const longest_step = 0.01
+
+// A recorded distance as she has to measure it, which is from her own stake, right or wrong.
+pub data Measure { key post: Size, knots: Knots, ring: Ring }
+
+pub type Survey {
+  pub readonly estate: Frozen<Estate>,
+  pub readonly runner: Runner,
+  pub readonly posts: List<Spot>,
+  pub readonly grooves: Grooves = Grooves {},
+  pub readonly seconds: F64 = 0.0,
+
+  // The post that she has been sent to hook, until she gets there.
+  pub readonly errand: Size? = none,
+}
+
+pub fn Survey.new(take estate: Estate) -> Survey {
+  start = Spot { x: knot, y: land.height * knot / 2 }
+  Survey {
+    posts: estate.record.landmarks[..estate.record.stone_count].map(stone => stone.spot),
+    estate: Frozen.of(estate),
+    runner: Runner { tether: Tether(start) },
+  }
+}
+
+pub fn Survey.stake_count(self) -> Int { @posts.size - @estate.record.stone_count }
+pub fn Survey.is_complete(self) -> Bool { @posts.size == @estate.record.landmarks.size }
+pub fn Survey.hooked_post(self) -> Size? { @posts.find(try @runner.tether.rope?.anchor) }
+
+// The distances that identify the next corner.
+pub fn Survey.measures(self) -> List<Measure> {
+  corner = @estate.record.landmarks.get(@posts.size) else return []
+  corner.clues.map(clue => {
+    ring = Ring { center: @posts[clue.from].position(), radius: F64(clue.knots) }
+    Measure { post: clue.from, knots: clue.knots, ring }
+  })
+}
+
+pub fn Survey.rings(self) -> List<Ring> { @measures().map(measure => measure.ring) }
+pub fn Survey.crossings(self) -> List<Vector> { @grooves.crossings(@rings()) }
+
+pub fn Survey.post_near(self, position: Vector, knots: F64) -> Size? {
+  spot = Spot.nearest(position)
+  nearest = try @posts.min_by(post => post.squared_distance(spot))
+  if nearest.position().distance_to(position) <= knots { @posts.find(nearest) } else { none }
+}
+
+pub fn Survey.post_in_reach(self) -> Size? { @post_near(@runner.position(), throw) }
+
+// One control hooks the rope, locks it and lets it go, in turn.
+pub fn Survey.work_rope(edit self) {
+  match @runner.tether.rope {
+    none => if @post_in_reach() is some(post) { @hook(post) }
+    some(rope) if rope.is_locked => @runner.tether.let_go()
+    some(rope) => @lock_at(rope.knots)
+  }
+}
+
+// Does nothing if the rope has no such knot.
+pub fn Survey.lock_at(edit self, knots: Int) { @runner.tether.lock_at(Knots.of(knots) else return) }
+
+pub fn Survey.send_to(edit self, post: Size) {
+  if @hooked_post() == post { return }
+  @runner.tether.let_go()
+  @errand = post
+}
+
+pub fn Survey.cancel_errand(edit self) { @errand = none }
+
+fn Survey.hook(edit self, post: Size) {
+  @runner.tether.hook(@posts[post])
+  @errand = none
+}
+
+// No two corners are within a knot of each other, so a stake there would be a slip of the finger.
+pub fn Survey.can_stake(self) -> Bool {
+  not @is_complete() and @post_near(@runner.position(), 1.0) is none
+}
+
+// She drops the rope and catches hold of the stake, ready to swing from it.
+pub fn Survey.drop_stake(edit self) {
+  if not @can_stake() { return }
+  @posts.push(@runner.tether.spot)
+  @runner = Runner { tether: Tether(@runner.tether.spot) }
+  @errand = none
+}
+
+pub fn Survey.pull_stake(edit self) {
+  if @stake_count() == 0 { return }
+  last = @posts.size - 1
+  if @hooked_post() == last { @runner.tether.let_go() }
+  if @errand == last { @errand = none }
+  @posts.truncate(last)
+}
+
+pub fn Survey.advance(edit self, steering: Steering, seconds: F64) {
+  if steering is :along(_) | :dig_in { @errand = none }
+  steps = (seconds / longest_step).ceil().to_int_clamped(1, 1000)
+  for _ in 0..steps { @step(steering, seconds / F64(steps)) }
+
+  // The clock waits for her first move, and stops at her last stake.
+  has_begun = @seconds > 0.0 or steering != :coast or @errand is not none
+  if has_begun and not @is_complete() { @seconds += seconds }
+}
+
+fn Survey.step(edit self, steering: Steering, seconds: F64) {
+  (from, ring_before) = (@runner.position(), @runner.taut_ring())
+  if @errand is some(post) and from.distance_to(@posts[post].position()) <= throw { @hook(post) }
+  heading = @errand.map(post => Steering.toward(@posts[post].position())) else steering
+  @runner.step(heading, 1.0, seconds)
+  if @runner.taut_ring() is some(ring) and ring_before == ring and from != @runner.position() {
+    @grooves.carve(ring, from, @runner.position())
+  }
+}

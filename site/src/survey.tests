@@ -1,0 +1,79 @@
+import ./helpers { at, two_fields }
+
+fn stake_at(edit survey: Survey, x: F64, y: F64) {
+  survey.runner.tether = Tether(at(x, y))
+  survey.drop_stake()
+}
+
+test "one control hooks, locks and lets go" {
+  var survey = Survey(two_fields())
+  survey.work_rope()
+  expect survey.hooked_post() == 3 and survey.runner.ring() is none
+  survey.advance(:toward(Vector { x: 7.5, y: 9.0 }), 4.0)
+  expect survey.grooves.all.is_empty()
+  survey.work_rope()
+  expect survey.runner.ring()?.radius == 6.0
+  survey.work_rope()
+  survey.work_rope()
+  expect survey.hooked_post() is none
+}
+
+test "a misplaced stake misplaces the ring that's measured from it" {
+  var survey = Survey(two_fields())
+  stake_at(edit survey, 9.0, 10.0)
+  expect survey.rings()[0] == Ring { center: Vector { x: 9.0, y: 10.0 }, radius: 6.0 }
+}
+
+test "a second press drops no second stake, and nor does one after the last" {
+  var survey = Survey(two_fields())
+  stake_at(edit survey, 8.0, 9.0)
+  survey.drop_stake()
+  expect survey.stake_count() == 1
+  stake_at(edit survey, 14.0, 9.0)
+  stake_at(edit survey, 20.0, 9.0)
+  expect survey.stake_count() == 2 and survey.is_complete()
+}
+
+test "pulling up a stake frees her from it, and stones stay put" {
+  var survey = Survey(two_fields())
+  stake_at(edit survey, 8.0, 9.0)
+  survey.send_to(4)
+  if each(false, true) { survey.advance(:coast, 1.0) }
+  survey.pull_stake()
+  survey.pull_stake()
+  survey.advance(:coast, 1.0)
+  expect survey.runner.tether.rope is none and survey.posts.size == 4
+}
+
+test "the clock runs from her first move to her last stake" {
+  var survey = Survey(two_fields())
+  survey.advance(:coast, 5.0)
+  survey.advance(:along(Vector { x: 1.0 }), 1.0)
+  survey.advance(:coast, 2.0)
+  stake_at(edit survey, 8.0, 9.0)
+  stake_at(edit survey, 14.0, 9.0)
+  survey.advance(:coast, 5.0)
+  expect survey.seconds == 3.0
+}
+
+type Move = run(Spot) | work_rope | lock(Knots) | fetch(u8) | stake | pull
+
+test "whatever she does, her rope is on a post and her grooves are whole knots" (
+  moves: List<Move>,
+) {
+  var survey = Survey(two_fields())
+  for move in moves {
+    match move {
+      :run(spot) => survey.advance(:toward(spot.position()), 1.0)
+      :work_rope => survey.work_rope()
+      :lock(knots) => survey.lock_at(knots)
+      :fetch(post) => survey.send_to(Int(post) % survey.posts.size)
+      :stake => survey.drop_stake()
+      :pull => survey.pull_stake()
+    }
+
+    expect (survey.runner.tether.rope is none) == (survey.hooked_post() is none)
+    expect survey.grooves.all.all(groove => groove.ring.radius == groove.ring.radius.round())
+    expect survey.runner.speed() < 20.0
+  }
+}
