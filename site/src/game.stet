@@ -7,6 +7,19 @@ import ./survey { Survey }
 pub var survey = Survey(flood.recede(:abu, 3))
 pub var pose = Pose {}
 
+pub live held_rope = @survey.runner.tether.rope
+
+pub fn work_rope() { @survey.work_rope() }
+pub fn lock_at(knots: Int) { @survey.lock_at(knots) }
+pub fn pay_out(knots: Int) { lock_at((@held_rope?.knots else return) + knots) }
+pub fn drop_stake() { @survey.drop_stake() }
+pub fn pull_stake() { @survey.pull_stake() }
+
+// A press on a post sends her to hook it, and one on the mud calls her off.
+pub fn press_on(post: Size?) {
+  if post is some(chosen) { @survey.send_to(chosen) } else { @survey.cancel_errand() }
+}
+
 task play {
   var last_frame = await Window.next_frame()
   loop {

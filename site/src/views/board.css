@@ -12,3 +12,11 @@
 }
 
 .post { cursor: pointer; }
+.post .figure { animation: plant 0.2s ease-in; }
+.distance { pointer-events: none; }
+.count { --measure: #12222e; --number: #fff; }
+.count.locked { --measure: #fff; --number: var(--ink); }
+
+@keyframes plant {
+  from { translate: 0 -30px; opacity: 0; }
+}

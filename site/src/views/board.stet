@@ -1,7 +1,9 @@
 // The map, on which the game is played.
 import ../game
 import ../steering
+import ../vector { Vector }
 import ./drawing { pointed_at, stand_at, view_box }
+import ./marks { Boundaries, Grooves, KnottedRope, Reach, Tag }
 import ./posts { Post }
 import ./scenery { Scenery }
 import ./surveyor { Surveyor, Wake }
@@ -20,22 +22,56 @@ pub view Board() {
       on.pointerup={steering.point_to(none)}
       on.pointercancel={steering.point_to(none)}
     >
+      <Boundaries survey={game.survey}/>
+      if game.survey.runner.ring() is some(ring) { <Reach ring={ring}/> }
       <Wake pose={game.pose}/>
+      <Grooves survey={game.survey}/>
       <Posts/>
-      <Surveyor position={game.survey.runner.position()} pose={game.pose}/>
+      <RopeRunner/>
     </svg>
   </div>
 }
 
 fn press(event: PointerEvent) {
   if event.button != 0 { return }
+
+  // A post stands above its spot, and a finger is less exact than a mouse.
+  foot = pointed_at(event) + Vector { y: 0.6 }
+  game.press_on(game.survey.post_near(foot, if event.touch { 1.5 } else { 0.9 }))
   steering.point_to(pointed_at(event))
 }
 
 view Posts() {
+  live measures = game.survey.measures()
+
   for post, spot in game.survey.posts key post {
-    <g class="post" transform={stand_at(spot.position())}>
-      <g class="figure"><Post post={post} stone_count={game.survey.estate.record.stone_count}/></g>
+    <g class="post post-{post}" transform={stand_at(spot.position())}>
+      <g class="figure">
+        <Post post={post} stone_count={game.survey.estate.record.stone_count}/>
+        if @measures.find_where(measure => measure.post == post) is some(index) {
+          <Tag class="distance measure-{index}" number={@measures[index].knots} height={50}/>
+        }
+      </g>
     </g>
   }
+}
+
+view RopeRunner() {
+  live feet = game.survey.runner.position()
+
+  if game.held_rope is some(rope) {
+    <KnottedRope rope={rope} feet={@feet} hands={@feet + game.pose.hands()}/>
+    <g transform={stand_at(@feet)}>
+      // At the top of the map there's no room over her head.
+      <g class="figure">
+        <Tag
+          class="count"
+          class.locked={rope.is_locked}
+          number={rope.knots}
+          height={if @feet.y < 2.5 { -22 } else { 72 }}
+        />
+      </g>
+    </g>
+  }
+  <Surveyor position={@feet} pose={game.pose}/>
 }

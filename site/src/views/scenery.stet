@@ -19,7 +19,7 @@ pub view Scenery() {
         <feTurbulence type="fractalNoise" baseFrequency="0.3 0.8" numOctaves="3" seed="4"/>
         <feSpecularLighting
           surfaceScale="0.5"
-          specularConstant="0.2"
+          specularConstant="0.075"
           specularExponent="16"
           lighting-color="#ffe2bd"
         >
@@ -43,7 +43,7 @@ pub view Scenery() {
     }
     <Pyramids/>
     for y in [6, 8, 13, 17, 18] {
-      <Palm position={Vector { x: 27.3 + F64(y % 3) * 0.25, y: F64(y) }}/>
+      <Palm position={Vector { x: 27.3 + F64(y % 3) * 0.12, y: F64(y) }}/>
     }
     for x in [15, 17, 20] { <House position={Vector { x: F64(x), y: -0.85 }}/> }
   </svg>

@@ -1,0 +1,79 @@
+// The controls under the map.
+import icons { Icon }
+import ../game
+import ../rope { longest }
+import ../steering
+
+pub view Dock() {
+  live label = match game.held_rope {
+    none => "Hook"
+    some(rope) => if rope.is_locked { "Let go" } else { "Lock" }
+  }
+
+  <div class="dock">
+    <Control
+      class="work"
+      aria-label={@label}
+      disabled={game.held_rope is none and game.survey.post_in_reach() is none}
+      on.use={game.work_rope()}
+    >
+      {@label} <kbd>"Space"</kbd>
+    </Control>
+    <Gauge/>
+    <Control
+      class="drop"
+      aria-label="Drop stake"
+      disabled={not game.survey.can_stake()}
+      on.use={game.drop_stake()}
+    >
+      "Drop stake" <kbd>"Enter"</kbd>
+    </Control>
+    <Control
+      class="pull"
+      aria-label="Pull up the last stake"
+      data-tip="Pull up the last stake"
+      data-tip-keys="Z"
+      disabled={game.survey.stake_count() == 0}
+      on.use={game.pull_stake()}
+    >
+      <Icon name={icons.undo_2}/>
+    </Control>
+  </div>
+}
+
+// The whole rope, laid out straight. It shows how much is paid out, and locks at the knot pressed.
+view Gauge() {
+  live paid_out = game.held_rope?.knots else 0
+  live measures = game.survey.measures()
+  live hooked = @measures.find_where(measure => measure.post == game.survey.hooked_post())
+
+  <div class="gauge measure-{@hooked else 0}" role="group" aria-label="The rope">
+    for knots in 1..=longest {
+      <Control
+        class="knot"
+        class.out={knots <= @paid_out}
+        class.recorded={@hooked is some(index) and @measures[index].knots == knots}
+        aria-label="Lock at knot {knots}"
+        aria-pressed={knots == @paid_out and game.held_rope?.is_locked == true}
+        disabled={game.held_rope is none}
+        on.use={game.lock_at(knots)}
+      >
+        <span>"{knots}"</span>
+      </Control>
+    }
+  </div>
+}
+
+// A button that leaves the focus alone, so that Space and Enter go on working the rope. A browser
+// sends no click for a second finger, so while one is steering, this answers the touch itself.
+view Control(children: view(), on.use, ...button) {
+  <button
+    type="button"
+    on.mousedown={event.prevent_default()}
+    on.pointerdown={if event.touch and steering.pointer is not none { on.use() }}
+    on.click={on.use()}
+    ...
+  >
+    children()
+  </button>
+}
