@@ -1,7 +1,7 @@
 /* The map is as large as it can be while the header and the controls still fit in the window. */
 .game {
   display: grid;
-  grid-template-columns: minmax(0, max(26rem, (100dvh - 196px) * 32 / 21)) 320px;
+  grid-template-columns: minmax(0, max(26rem, (100dvh - 136px) * 32 / 21)) 320px;
   gap: 10px 16px;
   place-content: center;
   min-height: 100dvh;
@@ -14,6 +14,31 @@ header { grid-column: 1 / -1; display: flex; flex-wrap: wrap; align-items: cente
 h1 { margin: 0 auto 0 0; color: var(--gold); font-size: 26px; letter-spacing: 0.1em; text-transform: uppercase; }
 h1 span { color: var(--papyrus); font-size: 0.8em; font-style: italic; font-weight: 400; letter-spacing: 0.02em; text-transform: none; }
 main { display: grid; gap: 8px; align-content: start; container-type: inline-size; }
+
+/* A sheet of papyrus, with a painted border along its top. */
+aside {
+  display: flex;
+  flex-direction: column;
+  gap: 12px;
+  padding: 26px 18px 16px;
+  border-radius: 8px;
+  background:
+    repeating-linear-gradient(90deg, var(--lapis) 0 16px, var(--gold) 0 20px, var(--ochre) 0 36px, var(--gold) 0 40px, var(--malachite) 0 56px, var(--gold) 0 60px) top / 100% 10px no-repeat local,
+    repeating-linear-gradient(#0000 0 5px, #a57c3a12 5px 7px, #0000 7px 11px, #a57c3a0d 11px 12px),
+    repeating-linear-gradient(90deg, #0000 0 23px, #a57c3a10 23px 41px),
+    var(--papyrus);
+  box-shadow: inset 0 0 36px #a57c3a55;
+  color: var(--ink);
+}
+
+aside :global(h2) { margin: 0; color: var(--ochre); font-size: 25px; }
+aside :global(p) { margin: 0; }
+aside :global(hgroup p) { color: var(--faded-ink); font-style: italic; }
+
+/* Beside the map, the papyrus scrolls and doesn't push the map about. */
+@media (min-width: 861px) {
+  aside { contain: size; overflow-y: auto; }
+}
 
 @media (max-width: 860px) {
   .game { grid-template-columns: minmax(0, 1fr); align-content: start; padding: 8px; }

@@ -3,6 +3,8 @@ import ./game
 import ./steering
 import ./views/board { Board }
 import ./views/dock { Dock }
+import ./views/help { Help }
+import ./views/scroll { Scroll }
 
 view Page() {
   <div class="game light" on.keydown={press(event)} on.keyup={steering.release_key(event)}>
@@ -10,6 +12,7 @@ view Page() {
       <h1>"Rope Runner " <span>"of the Nile"</span></h1>
     </header>
     <main><Board/><Dock/></main>
+    <aside><Scroll survey={game.survey}/><Help/></aside>
     <tooltips.Tooltips/>
   </div>
 }

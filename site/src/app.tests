@@ -149,3 +149,16 @@ test "a stake goes in once at her feet, and can be pulled up" {
   tab.press_in("Pull up the last stake", "enter")
   expect tab.count(css(".post")) == 4 and tab.is_disabled("Pull up the last stake")
 }
+
+test "the record shows each corner's distances in turn" {
+  tab = start()
+  expect tab.texts(css(".measures span"))
+    == ["11 knots from the Eye stone", "12 knots from the Ankh stone"]
+  expect tab.has_text(css(".advice"), "Hook the rope on the Eye stone.")
+  tab.click("Drop stake")
+  expect tab.is_visible("Corner 2 of 2")
+  expect tab.texts(css(".measures span")) == ["8 knots from stake 1", "14 knots from the Eye stone"]
+  tab.click("Hook")
+  expect tab.texts(css(".hooked span")) == ["8 knots from stake 1"]
+  expect tab.has_text(css(".advice"), "lock the rope at 8 knots")
+}

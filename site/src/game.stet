@@ -14,11 +14,8 @@ pub fn lock_at(knots: Int) { @survey.lock_at(knots) }
 pub fn pay_out(knots: Int) { lock_at((@held_rope?.knots else return) + knots) }
 pub fn drop_stake() { @survey.drop_stake() }
 pub fn pull_stake() { @survey.pull_stake() }
-
-// A press on a post sends her to hook it, and one on the mud calls her off.
-pub fn press_on(post: Size?) {
-  if post is some(chosen) { @survey.send_to(chosen) } else { @survey.cancel_errand() }
-}
+pub fn send_to(post: Size) { @survey.send_to(post) }
+pub fn cancel_errand() { @survey.cancel_errand() }
 
 task play {
   var last_frame = await Window.next_frame()

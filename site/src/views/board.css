@@ -11,9 +11,12 @@
   user-select: none;
 }
 
-.post { cursor: pointer; }
+/* A press lands on a post or on the map itself, whatever else is drawn there. */
+#map > :global(*) { pointer-events: none; }
+#map > .post { pointer-events: auto; cursor: pointer; }
+.halo { fill: #fff; opacity: 0; }
+.post:hover .halo { opacity: 0.15; }
 .post .figure { animation: plant 0.2s ease-in; }
-.distance { pointer-events: none; }
 .count { --measure: #12222e; --number: #fff; }
 .count.locked { --measure: #fff; --number: var(--ink); }
 

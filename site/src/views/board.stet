@@ -1,7 +1,6 @@
 // The map, on which the game is played.
 import ../game
 import ../steering
-import ../vector { Vector }
 import ./drawing { pointed_at, stand_at, view_box }
 import ./marks { Boundaries, Grooves, KnottedRope, Reach, Tag }
 import ./posts { Post }
@@ -34,10 +33,7 @@ pub view Board() {
 
 fn press(event: PointerEvent) {
   if event.button != 0 { return }
-
-  // A post stands above its spot, and a finger is less exact than a mouse.
-  foot = pointed_at(event) + Vector { y: 0.6 }
-  game.press_on(game.survey.post_near(foot, if event.touch { 1.5 } else { 0.9 }))
+  if event.target_is_self { game.cancel_errand() }
   steering.point_to(pointed_at(event))
 }
 
@@ -45,8 +41,13 @@ view Posts() {
   live measures = game.survey.measures()
 
   for post, spot in game.survey.posts key post {
-    <g class="post post-{post}" transform={stand_at(spot.position())}>
+    <g
+      class="post post-{post}"
+      transform={stand_at(spot.position())}
+      on.pointerdown={if event.button == 0 { game.send_to(post) }}
+    >
       <g class="figure">
+        <circle class="halo" cy="-15" r="27"/>
         <Post post={post} stone_count={game.survey.estate.record.stone_count}/>
         if @measures.find_where(measure => measure.post == post) is some(index) {
           <Tag class="distance measure-{index}" number={@measures[index].knots} height={50}/>

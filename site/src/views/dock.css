@@ -30,7 +30,7 @@ kbd { all: unset; font: 11px sans-serif; opacity: 0.85; }
   padding: 0;
   border: 0;
   border-radius: 0;
-  background: repeating-linear-gradient(60deg, var(--strand) 0 4px, #0008 4px 6px) center / 100% 6px no-repeat;
+  background: repeating-linear-gradient(60deg, var(--strand) 0 4px, color-mix(in srgb, var(--strand), #000 40%) 4px 6px) center / 100% 6px no-repeat;
   box-shadow: none;
   color: #cfd8dd;
   opacity: 1;

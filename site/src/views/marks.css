@@ -1,7 +1,7 @@
 path { fill: none; stroke-linecap: round; }
 .furrow { stroke: #24150c; stroke-width: 0.2; opacity: 0.55; }
 .groove { stroke: var(--measure); stroke-width: 0.09; }
-.reach { fill: none; stroke: #fff3; stroke-width: 0.04; stroke-dasharray: 0.08 0.22; }
+.reach { fill: none; stroke: #fff7; stroke-width: 0.05; stroke-dasharray: 0.08 0.22; }
 .boundaries { stroke: #fff4dc; stroke-width: 0.035; opacity: 0.4; }
 .rope-shadow { stroke: #0004; stroke-width: 0.09; }
 .rope { stroke: var(--flax); stroke-width: 0.1; }

@@ -1,0 +1,7 @@
+.measures { display: grid; gap: 6px; margin: 0; padding: 0; list-style: none; }
+li { display: flex; align-items: center; gap: 10px; padding: 4px 12px 4px 4px; border-radius: 8px; background: #fff5; }
+li.hooked { background: #fffc; outline: 2px solid var(--ink); }
+li span { flex: 1; line-height: 1.15; }
+strong { display: block; font-size: 22px; }
+.emblem { width: 48px; height: 48px; border-radius: 5px; background: var(--measure); }
+.advice { min-height: 5.4em; padding: 8px 12px; border-left: 4px solid var(--ochre); background: #a5371e12; line-height: 1.35; }
