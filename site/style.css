@@ -27,6 +27,12 @@ body { background: var(--night); }
 .measure-1 { --measure: #5fe0d0; }
 .measure-2 { --measure: #ff9db5; }
 
+.mood-delighted { --mood: #8fd6a0; }
+.mood-content { --mood: #b5d9e8; }
+.mood-grumbling { --mood: #f2d479; }
+.mood-angry { --mood: #f2a05c; }
+.mood-furious { --mood: #8e1d12; }
+
 /* The whole map has to fit on a phone, so what stands on it is drawn larger there. */
 @media (max-width: 640px) {
   .figure { scale: 1.5; }

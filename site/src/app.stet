@@ -3,6 +3,7 @@ import ./game
 import ./steering
 import ./views/board { Board }
 import ./views/dock { Dock }
+import ./views/hearings { Hearings, Legend }
 import ./views/help { Help }
 import ./views/scroll { Scroll }
 
@@ -11,21 +12,29 @@ view Page() {
     <header>
       <h1>"Rope Runner " <span>"of the Nile"</span></h1>
     </header>
-    <main><Board/><Dock/></main>
-    <aside><Scroll survey={game.survey}/><Help/></aside>
+    <main>
+      <Board/>
+      if game.phase is :judged(_) { <Legend/> } else { <Dock/> }
+    </main>
+    <aside>
+      match game.phase {
+        :surveying => { <Scroll survey={game.survey}/><Help/> }
+        :judged(verdict) => <Hearings verdict={verdict}/>
+      }
+    </aside>
     <tooltips.Tooltips/>
   </div>
 }
 
 fn press(event: KeyEvent) {
-  if event.ctrl or event.meta or event.alt { return }
+  if game.phase != :surveying or event.ctrl or event.meta or event.alt { return }
   steering.hold_key(event)
 
   // Someone who has tabbed to a button needs these two keys to press it.
   if event.key is " " | "Enter" and not Window.find("button:focus", "id").is_empty() { return }
   match event.code {
     "Space" => if not event.repeat { game.work_rope() }
-    "Enter" | "NumpadEnter" | "KeyF" => if not event.repeat { game.drop_stake() }
+    "Enter" | "NumpadEnter" | "KeyF" => if not event.repeat { game.stake_or_finish() }
     "KeyZ" => if not event.repeat { game.pull_stake() }
     "KeyQ" => game.pay_out(-1)
     "KeyE" => game.pay_out(1)

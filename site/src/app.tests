@@ -1,9 +1,15 @@
 import test_tabs { BrowserTab, css, open_tab, wait }
+import ./flood
 import ./vector { Vector }
 
 with test_tabs
 
 fn map() -> Text { css("#map") }
+
+// Where the first village's four stones and two lost corners truly are.
+fn abu() -> List<Vector> {
+  flood.recede(:abu, 3).record.landmarks.map(landmark => landmark.spot.position())
+}
 
 // She skids the same at any frame rate, and fewer frames are quicker to test.
 fn start() -> BrowserTab {
@@ -76,10 +82,7 @@ fn hook(tab: BrowserTab, post: Int) {
 }
 
 // The points that the drawn groove passes through.
-fn groove_points(tab: BrowserTab) -> List<Vector> {
-  path = tab.attribute(css(".groove"), "d") else panic("it has no path")
-  path.split(' ').list().filter(word => word.has(',')).map(read_pair)
-}
+fn groove_points(tab: BrowserTab) -> List<Vector> { corners_in(drawn(tab, ".groove", "d")) }
 
 test "the rope is hooked, paid out, locked and let go from the keyboard" {
   tab = start()
@@ -161,4 +164,75 @@ test "the record shows each corner's distances in turn" {
   tab.click("Hook")
   expect tab.texts(css(".hooked span")) == ["8 knots from stake 1"]
   expect tab.has_text(css(".advice"), "lock the rope at 8 knots")
+}
+
+// The corners in a polygon's points, or in one piece of a path.
+fn corners_in(text: Str) -> List<Vector> {
+  text.split(' ').list().filter(word => word.has(',')).map(read_pair)
+}
+
+fn area_of(corners: [Vector]) -> F64 {
+  var doubled = 0.0
+  for i, corner in corners {
+    next = corners[(i + 1) % corners.size]
+    doubled += corner.x * next.y - next.x * corner.y
+  }
+
+  doubled.abs() / 2.0
+}
+
+fn drawn(tab: BrowserTab, selector: Str, attribute: Str) -> Text {
+  tab.attribute(css(selector), attribute) else panic("it isn't drawn")
+}
+
+fn stake_and_finish(tab: BrowserTab, stakes: [Vector]) {
+  for stake in stakes {
+    run_to(tab, stake.x, stake.y)
+    tab.click("Drop stake")
+  }
+
+  tab.click("Call farmers")
+}
+
+test "stakes on the true corners delight everyone" {
+  tab = start()
+  stake_and_finish(tab, abu()[4..])
+  expect tab.texts(css(".mood"))
+    == ["Nebet is delighted", "Paneb is delighted", "The goatherd is delighted"]
+  expect tab.texts(css(".total")) == ["0.0 square knots lost in all."]
+  expect tab.name_of(css("aside .scarabs")) == "3 of 3 scarabs"
+
+  // The verdict is final.
+  tab.press("z")
+  expect tab.count(css(".post")) == 6
+}
+
+test "a corner that's staked short costs its farmer a triangle" {
+  tab = start()
+  [_, _, ankh, eye, west, middle] = abu() else panic("Abu has six landmarks")
+  short = west + (eye - west) * 0.25
+  stake_and_finish(tab, [short, middle])
+
+  lost = area_of([west, short, middle])
+  figure = lost.to_fixed(1)
+  expect tab.texts(css(".areas"))
+    == ["Lost {figure}, gained 0.0", "Lost 0.0, gained 0.0", "Lost 0.0, gained {figure}"]
+  expect tab.texts(css(".mood"))
+    == ["Nebet is angry", "Paneb is delighted", "The goatherd is delighted"]
+  expect tab.texts(css("q"))[0] == "That was a whole winter's barley!"
+  expect tab.texts(css(".villager text"))[..4] == ["Nebet", "lost {figure}", "Paneb", "lost 0.0"]
+  expect tab.texts(css(".total"))
+    == ["{figure} square knots lost in all. The next scarab takes 10.0 or less."]
+  expect tab.count(css("aside .earned")) == 1
+
+  var red = 0.0
+  for piece in drawn(tab, ".lost-0", "d").split('Z') { red += area_of(corners_in(piece)) }
+  expect red.is_near(lost, 0.05)
+
+  for (selector, corner) in [("#crop-0 + .true-field", west), (".lost-2 + .staked-field", short)] {
+    outline = corners_in(drawn(tab, selector, "points"))
+    for i, expected in [eye, ankh, middle, corner] {
+      expect outline[i].distance_to(expected) < 0.02
+    }
+  }
 }

@@ -3,7 +3,11 @@ import ./flood
 import ./pose { Pose }
 import ./steering
 import ./survey { Survey }
+import ./verdict { Verdict }
 
+pub type Phase = surveying | judged(Verdict)
+
+pub var phase = Phase.surveying
 pub var survey = Survey(flood.recede(:abu, 3))
 pub var pose = Pose {}
 
@@ -12,12 +16,19 @@ pub live held_rope = @survey.runner.tether.rope
 pub fn work_rope() { @survey.work_rope() }
 pub fn lock_at(knots: Int) { @survey.lock_at(knots) }
 pub fn pay_out(knots: Int) { lock_at((@held_rope?.knots else return) + knots) }
-pub fn drop_stake() { @survey.drop_stake() }
 pub fn pull_stake() { @survey.pull_stake() }
 pub fn send_to(post: Size) { @survey.send_to(post) }
 pub fn cancel_errand() { @survey.cancel_errand() }
 
+// Once the last stake is in, the same control calls the farmers.
+pub fn stake_or_finish() {
+  if not @survey.is_complete() { return @survey.drop_stake() }
+  @phase = :judged(Verdict(@survey.estate, @survey.posts))
+}
+
 task play {
+  run while @phase is not :judged(_)
+
   var last_frame = await Window.next_frame()
   loop {
     now = await Window.next_frame()

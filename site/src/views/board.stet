@@ -2,13 +2,14 @@
 import ../game
 import ../steering
 import ./drawing { pointed_at, stand_at, view_box }
+import ./fields { Fields, Villagers }
 import ./marks { Boundaries, Grooves, KnottedRope, Reach, Tag }
 import ./posts { Post }
 import ./scenery { Scenery }
 import ./surveyor { Surveyor, Wake }
 
 pub view Board() {
-  <div class="frame">
+  <div class="frame" inert={game.phase != :surveying}>
     <Scenery/>
     <svg
       id="map"
@@ -21,12 +22,19 @@ pub view Board() {
       on.pointerup={steering.point_to(none)}
       on.pointercancel={steering.point_to(none)}
     >
-      <Boundaries survey={game.survey}/>
-      if game.survey.runner.ring() is some(ring) { <Reach ring={ring}/> }
-      <Wake pose={game.pose}/>
-      <Grooves survey={game.survey}/>
-      <Posts/>
-      <RopeRunner/>
+      if game.phase is :judged(verdict) {
+        <Grooves survey={game.survey}/>
+        <Fields verdict={verdict}/>
+        <Posts/>
+        <Villagers verdict={verdict}/>
+      } else {
+        <Boundaries survey={game.survey}/>
+        if game.survey.runner.ring() is some(ring) { <Reach ring={ring}/> }
+        <Wake pose={game.pose}/>
+        <Grooves survey={game.survey}/>
+        <Posts/>
+        <RopeRunner/>
+      }
     </svg>
   </div>
 }

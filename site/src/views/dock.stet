@@ -5,7 +5,8 @@ import ../rope { longest }
 import ../steering
 
 pub view Dock() {
-  live label = match game.held_rope {
+  live stake_label = if game.survey.is_complete() { "Call farmers" } else { "Drop stake" }
+  live rope_label = match game.held_rope {
     none => "Hook"
     some(rope) => if rope.is_locked { "Let go" } else { "Lock" }
   }
@@ -13,20 +14,20 @@ pub view Dock() {
   <div class="dock">
     <Control
       class="work"
-      aria-label={@label}
+      aria-label={@rope_label}
       disabled={game.held_rope is none and game.survey.post_in_reach() is none}
       on.use={game.work_rope()}
     >
-      {@label} <kbd>"Space"</kbd>
+      {@rope_label} <kbd>"Space"</kbd>
     </Control>
     <Gauge/>
     <Control
       class="drop"
-      aria-label="Drop stake"
-      disabled={not game.survey.can_stake()}
-      on.use={game.drop_stake()}
+      aria-label={@stake_label}
+      disabled={not (game.survey.can_stake() or game.survey.is_complete())}
+      on.use={game.stake_or_finish()}
     >
-      "Drop stake" <kbd>"Enter"</kbd>
+      {@stake_label} <kbd>"Enter"</kbd>
     </Control>
     <Control
       class="pull"

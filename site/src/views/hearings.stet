@@ -1,0 +1,64 @@
+// The papyrus after a survey, with what everyone has to say about it.
+import ../complaint { Complaint, square_knots }
+import ../verdict { Scarabs, Verdict }
+import ./awards { ScarabRow }
+import ./people { Face, farmer_names, goatherd_saying, saying }
+
+table headline(scarabs: Scarabs) -> Str {
+  3    => "Ma'at is restored"
+  2    => "A fair survey"
+  1    => "Muttering on the dike"
+  else => "Uproar in the village"
+}
+
+pub view Hearings(verdict: Verdict) {
+  <hgroup role="status">
+    <ScarabRow earned={verdict.scarabs()}/>
+    <h2>{headline(verdict.scarabs())}</h2>
+    <p class="total">
+      "{square_knots(verdict.total_lost())} square knots lost in all."
+      if verdict.allowances().get(verdict.scarabs()) is some(most) {
+        " The next scarab takes {square_knots(most)} or less."
+      }
+    </p>
+  </hgroup>
+  <ul>
+    for i, hearing in verdict.farmers key i {
+      <Speech
+        name={farmer_names[i]}
+        person={i}
+        complaint={hearing.complaint}
+        words={saying(hearing.complaint.mood, i)}
+      />
+    }
+    <Speech
+      name="The goatherd"
+      person={3}
+      complaint={verdict.goatherd.complaint}
+      words={goatherd_saying(verdict.goatherd.complaint.mood)}
+    />
+  </ul>
+}
+
+view Speech(name: Str, person: Size, complaint: Complaint, words: Str) {
+  <li>
+    <svg viewBox="-25 -25 50 50" aria-hidden="true">
+      <Face mood={complaint.mood} person={person}/>
+    </svg>
+    <div>
+      <strong class="mood">"{name} is {complaint.mood.name}"</strong>
+      <q>{words}</q>
+      <small class="areas">
+        "Lost {square_knots(complaint.lost)}, gained {square_knots(complaint.gained)}"
+      </small>
+    </div>
+  </li>
+}
+
+pub view Legend() {
+  <p class="legend">
+    <span class="true">"The true fields"</span>
+    <span class="staked">"Your boundaries"</span>
+    <span class="lost">"Ground lost"</span>
+  </p>
+}
