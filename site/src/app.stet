@@ -6,6 +6,7 @@ import ./views/dock { Dock }
 import ./views/hearings { Hearings, Legend }
 import ./views/help { Help }
 import ./views/scroll { Scroll }
+import ./views/welcome { Welcome }
 
 view Page() {
   <div class="game light" on.keydown={press(event)} on.keyup={steering.release_key(event)}>
@@ -18,6 +19,7 @@ view Page() {
     </main>
     <aside>
       match game.phase {
+        :watching => <Welcome/>
         :surveying => { <Scroll survey={game.survey}/><Help/> }
         :judged(verdict) => <Hearings verdict={verdict}/>
       }

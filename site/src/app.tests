@@ -1,4 +1,4 @@
-import test_tabs { BrowserTab, css, open_tab, wait }
+import test_tabs { BrowserTab, becomes_true, css, open_tab, wait }
 import ./flood
 import ./vector { Vector }
 
@@ -15,6 +15,7 @@ fn abu() -> List<Vector> {
 fn start() -> BrowserTab {
   tab = open_tab("/")
   tab.set_frame_rate(10)
+  tab.click("Take the rope")
   tab
 }
 
@@ -235,4 +236,16 @@ test "a corner that's staked short costs its farmer a triangle" {
       expect outline[i].distance_to(expected) < 0.02
     }
   }
+}
+
+test "the master demonstrates until the player takes over, on fresh mud" {
+  tab = open_tab("/")
+  tab.set_frame_rate(20)
+  expect becomes_true(60s, () => tab.count(css(".post")) == 6)
+  expect becomes_true(20s, () => tab.count(css(".post")) == 5)
+  tab.press("z")
+  expect tab.count(css(".post")) == 5 and tab.count(css(".furrow")) > 0
+  tab.press("enter")
+  expect tab.is_visible("Corner 1 of 2") and tab.count(css(".furrow")) == 0 and is_at_rest(tab)
+  expect tab.is_focused(map())
 }

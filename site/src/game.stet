@@ -1,17 +1,30 @@
 // The game that's being played, and the loop that moves it on.
 import ./flood
+import ./master
 import ./pose { Pose }
 import ./steering
 import ./survey { Survey }
 import ./verdict { Verdict }
 
-pub type Phase = surveying | judged(Verdict)
+pub type Phase = watching | surveying | judged(Verdict)
 
-pub var phase = Phase.surveying
+pub var phase = Phase.watching
 pub var survey = Survey(flood.recede(:abu, 3))
 pub var pose = Pose {}
 
 pub live held_rope = @survey.runner.tether.rope
+
+pub fn start() {
+  lay_out_land()
+  steering.release_all()
+  @phase = :surveying
+  Window.focus("map")
+}
+
+fn lay_out_land() {
+  @survey = Survey(flood.recede(:abu, 3))
+  @pose = Pose {}
+}
 
 pub fn work_rope() { @survey.work_rope() }
 pub fn lock_at(knots: Int) { @survey.lock_at(knots) }
@@ -40,6 +53,14 @@ task play {
 }
 
 fn advance(seconds: F64) {
-  @survey.advance(steering.wanted, seconds)
+  heading = if @phase == :watching { master.act(edit @survey) } else { steering.wanted }
+  @survey.advance(heading, seconds)
   @pose.follow(@survey.runner, seconds)
+}
+
+task repeat_demonstration {
+  run while @phase == :watching and @survey.is_complete()
+
+  await sleep(3s)
+  lay_out_land()
 }

@@ -11,7 +11,7 @@ pub view Dock() {
     some(rope) => if rope.is_locked { "Let go" } else { "Lock" }
   }
 
-  <div class="dock">
+  <div class="dock" inert={game.phase == :watching}>
     <Control
       class="work"
       aria-label={@rope_label}

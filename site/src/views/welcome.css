@@ -1,0 +1,5 @@
+ol { display: grid; gap: 6px; margin: 0; padding-left: 22px; }
+li::marker { color: var(--ochre); font-weight: 700; }
+button { flex: none; height: 52px; font-size: 21px; font-weight: 700; }
+section { display: grid; gap: 8px; margin-top: auto; }
+section p { color: var(--faded-ink); font-style: italic; }

@@ -1,0 +1,23 @@
+// The papyrus on the first screen, while the master surveyor works on the map.
+import ../game
+import ./scroll { Measures }
+
+pub view Welcome() {
+  <hgroup>
+    <h2>"The flood took the fields"</h2>
+    <p>"It left a few stones, and a record of how far each corner stood from them."</p>
+  </hgroup>
+  <ol>
+    <li><strong>"Hook"</strong> " your rope on a stone."</li>
+    <li><strong>"Lock"</strong> " it at the recorded knot."</li>
+    <li><strong>"Swing"</strong> " out and carve an arc."</li>
+    <li><strong>"Stake"</strong> " the spot where arcs cross."</li>
+  </ol>
+  <button class="primary" autofocus on.click={game.start()}>"Take the rope"</button>
+  if not game.survey.is_complete() {
+    <section>
+      <p>"Watch the master find a corner:"</p>
+      <Measures survey={game.survey}/>
+    </section>
+  }
+}
