@@ -1,3 +1,4 @@
+import widgets/dialog
 import widgets/tooltips
 import ./game
 import ./steering
@@ -6,24 +7,35 @@ import ./views/dock { Dock }
 import ./views/hearings { Hearings, Legend }
 import ./views/help { Help }
 import ./views/scroll { Scroll }
+import ./views/sundial { Sundial }
+import ./views/villages { Onward, Villages }
 import ./views/welcome { Welcome }
 
 view Page() {
   <div class="game light" on.keydown={press(event)} on.keyup={steering.release_key(event)}>
     <header>
       <h1>"Rope Runner " <span>"of the Nile"</span></h1>
+      <Villages/>
     </header>
     <main>
       <Board/>
-      if game.phase is :judged(_) { <Legend/> } else { <Dock/> }
+      if game.phase is :judged(_, _) { <Legend/> } else { <Dock/> }
     </main>
     <aside>
       match game.phase {
         :watching => <Welcome/>
-        :surveying => { <Scroll survey={game.survey}/><Help/> }
-        :judged(verdict) => <Hearings verdict={verdict}/>
+        :surveying => {
+          <Scroll survey={game.survey}/>
+          <Sundial seconds={game.seconds_taken} daylight={game.village.daylight}/>
+          <Help/>
+        }
+        :judged(verdict, score) => {
+          <Hearings verdict={verdict} score={score} village={game.village}/>
+          <Onward/>
+        }
       }
     </aside>
+    <dialog.ConfirmDialog/>
     <tooltips.Tooltips/>
   </div>
 }

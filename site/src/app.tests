@@ -201,7 +201,7 @@ test "stakes on the true corners delight everyone" {
   expect tab.texts(css(".mood"))
     == ["Nebet is delighted", "Paneb is delighted", "The goatherd is delighted"]
   expect tab.texts(css(".total")) == ["0.0 square knots lost in all."]
-  expect tab.name_of(css("aside .scarabs")) == "3 of 3 scarabs"
+  expect tab.name_of(css("aside .scarabs")) == "3 of 3 scarabs, and the sun"
 
   // The verdict is final.
   tab.press("z")
@@ -239,6 +239,7 @@ test "a corner that's staked short costs its farmer a triangle" {
 }
 
 test "the master demonstrates until the player takes over, on fresh mud" {
+  set_time_limit(120s)
   tab = open_tab("/")
   tab.set_frame_rate(20)
   expect becomes_true(60s, () => tab.count(css(".post")) == 6)
@@ -248,4 +249,54 @@ test "the master demonstrates until the player takes over, on fresh mud" {
   tab.press("enter")
   expect tab.is_visible("Corner 1 of 2") and tab.count(css(".furrow")) == 0 and is_at_rest(tab)
   expect tab.is_focused(map())
+}
+
+test "a best survey is remembered, and play resumes at the next village" {
+  tab = start()
+  hook(tab, 3)
+  wait(500ms)
+  stake_and_finish(tab, abu()[4..])
+  expect tab.texts(css(".time")) == ["It took 0:16. You beat the sun!"]
+  tab.click("On to Nekhen")
+  expect tab.is_visible("Corner 1 of 4")
+  tab.reload()
+  expect tab.name_of(css("#best-abu")) == "3 of 3 scarabs, and the sun"
+  expect tab.name_of(css("#best-nekhen")) == "0 of 3 scarabs"
+  tab.click("Take the rope")
+  expect tab.is_visible("Corner 1 of 4")
+}
+
+test "the sun waits for her first move, and a survey after dark still counts" {
+  tab = start()
+  wait(5s)
+  expect tab.is_visible("1:15 to sunset")
+  hook(tab, 3)
+  wait(10.5s)
+  expect tab.is_visible("1:01 to sunset")
+  wait(61s)
+  expect tab.is_visible("The sun has set")
+  stake_and_finish(tab, abu()[4..])
+  expect tab.name_of(css("aside .scarabs")) == "3 of 3 scarabs"
+  expect tab.has_text(css(".time"), "Beat 1:15 for the sun.")
+}
+
+test "leaving a survey half done asks first" {
+  tab = start()
+  tab.click("Drop stake")
+  tab.click("Survey Iunu")
+  tab.click("Stay")
+  expect tab.is_visible("Corner 2 of 2") and tab.is_focused(map())
+  tab.click("Survey Iunu")
+  tab.click("Leave")
+  expect tab.is_visible("Corner 1 of 10")
+}
+
+test "another flood brings other fields, even if the score couldn't be saved" {
+  tab = start()
+  tab.set_storage_full(each(false, true))
+  stake_and_finish(tab, [Vector { x: 20.0, y: 1.0 }, Vector { x: 1.0, y: 17.0 }])
+  expect tab.is_visible("Uproar in the village")
+  tab.click("Flood it again")
+  expect tab.is_visible("Corner 1 of 2")
+    and position_of(tab, ".post-0").distance_to(abu()[0]) > 0.01
 }

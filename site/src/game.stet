@@ -1,28 +1,54 @@
 // The game that's being played, and the loop that moves it on.
+import storage
+import widgets/dialog
 import ./flood
 import ./master
 import ./pose { Pose }
+import ./progress { Progress, Score }
 import ./steering
 import ./survey { Survey }
 import ./verdict { Verdict }
+import ./village { Village }
 
-pub type Phase = watching | surveying | judged(Verdict)
+pub type Phase = watching | surveying | judged(Verdict, Score)
 
 pub var phase = Phase.watching
+pub var village = Village.abu
 pub var survey = Survey(flood.recede(:abu, 3))
 pub var pose = Pose {}
 
+live saved = storage.slot("progress", Progress {})
+
+pub live progress = @saved.value
+pub live seconds_taken: Size = @survey.seconds.to_int_clamped(0, 1_000_000)
 pub live held_rope = @survey.runner.tether.rope
 
-pub fn start() {
-  lay_out_land()
+pub action travel(to: Village) {
+  skip if running
+
+  if @phase == :surveying and @survey.stake_count() > 0 {
+    steering.release_all()
+    if not await dialog.confirm("Leave this survey unfinished?", accept: "Leave", decline: "Stay") {
+      return Window.focus("map")
+    }
+  }
+
+  start(to)
+}
+
+// Once a verdict has given a village's corners away, each visit brings a new flood.
+pub fn start(chosen: Village) {
+  @village = chosen
+  lay_out_land(if @progress.best(chosen) is none { chosen.seed } else { random_seed() })
   steering.release_all()
   @phase = :surveying
   Window.focus("map")
 }
 
-fn lay_out_land() {
-  @survey = Survey(flood.recede(:abu, 3))
+fn random_seed() -> Int { Random.below(1_000_000_000) }
+
+fn lay_out_land(seed: Int) {
+  @survey = Survey(flood.recede(@village, seed))
   @pose = Pose {}
 }
 
@@ -36,11 +62,14 @@ pub fn cancel_errand() { @survey.cancel_errand() }
 // Once the last stake is in, the same control calls the farmers.
 pub fn stake_or_finish() {
   if not @survey.is_complete() { return @survey.drop_stake() }
-  @phase = :judged(Verdict(@survey.estate, @survey.posts))
+  verdict = Verdict(@survey.estate, @survey.posts)
+  (surveyed, score) = (@village, Score { scarabs: verdict.scarabs(), seconds: @seconds_taken })
+  @phase = :judged(verdict, score)
+  @saved.change(it => it.add(surveyed, score))
 }
 
 task play {
-  run while @phase is not :judged(_)
+  run while @phase is not :judged(_, _) and not travel.running
 
   var last_frame = await Window.next_frame()
   loop {
@@ -62,5 +91,5 @@ task repeat_demonstration {
   run while @phase == :watching and @survey.is_complete()
 
   await sleep(3s)
-  lay_out_land()
+  lay_out_land(random_seed())
 }

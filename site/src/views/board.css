@@ -1,6 +1,9 @@
 .frame { position: relative; overflow: hidden; border-radius: 8px; box-shadow: 0 8px 30px #0007; }
 .frame:has(#map:focus-visible) { outline: 1px solid #f0b94088; outline-offset: 2px; }
 
+.dusk { position: absolute; inset: 0; background: #1b164f; opacity: 0; transition: opacity 3s; }
+.dusk.fallen { opacity: 0.4; }
+
 #map {
   position: relative;
   display: block;

@@ -11,6 +11,7 @@ import ./surveyor { Surveyor, Wake }
 pub view Board() {
   <div class="frame" inert={game.phase != :surveying}>
     <Scenery/>
+    <div class="dusk" class.fallen={game.seconds_taken >= game.village.daylight}></div>
     <svg
       id="map"
       viewBox={view_box}
@@ -22,7 +23,7 @@ pub view Board() {
       on.pointerup={steering.point_to(none)}
       on.pointercancel={steering.point_to(none)}
     >
-      if game.phase is :judged(verdict) {
+      if game.phase is :judged(verdict, _) {
         <Grooves survey={game.survey}/>
         <Fields verdict={verdict}/>
         <Posts/>

@@ -1,5 +1,5 @@
-hgroup { --scarab-size: 40px; text-align: center; }
-.total { font-size: 16px; line-height: 1.3; }
+hgroup { --scarab-size: 40px; outline: none; text-align: center; }
+.total, .time { font-size: 16px; line-height: 1.3; }
 ul { display: grid; flex: 1; gap: 10px; align-content: start; margin: 0; padding: 8px 0; border-block: 1px solid #6b543a55; overflow-y: auto; list-style: none; }
 li { display: grid; grid-template-columns: 46px 1fr; gap: 10px; align-items: start; }
 li div { display: grid; font-size: 16px; line-height: 1.2; }

@@ -1,8 +1,11 @@
 // The papyrus after a survey, with what everyone has to say about it.
 import ../complaint { Complaint, square_knots }
+import ../progress { Score }
 import ../verdict { Scarabs, Verdict }
-import ./awards { ScarabRow }
+import ../village { Village }
+import ./awards { Awards }
 import ./people { Face, farmer_names, goatherd_saying, saying }
+import ./sundial { clock_time }
 
 table headline(scarabs: Scarabs) -> Str {
   3    => "Ma'at is restored"
@@ -11,14 +14,22 @@ table headline(scarabs: Scarabs) -> Str {
   else => "Uproar in the village"
 }
 
-pub view Hearings(verdict: Verdict) {
-  <hgroup role="status">
-    <ScarabRow earned={verdict.scarabs()}/>
+pub view Hearings(verdict: Verdict, score: Score, village: Village) {
+  <hgroup tabindex="-1" autofocus>
+    <Awards score={score} village={village}/>
     <h2>{headline(verdict.scarabs())}</h2>
     <p class="total">
       "{square_knots(verdict.total_lost())} square knots lost in all."
       if verdict.allowances().get(verdict.scarabs()) is some(most) {
         " The next scarab takes {square_knots(most)} or less."
+      }
+    </p>
+    <p class="time">
+      "It took {clock_time(score.seconds)}."
+      if score.earns_sun(village) {
+        " You beat the sun!"
+      } else if score.scarabs == 3 {
+        " Beat {clock_time(village.daylight)} for the sun."
       }
     </p>
   </hgroup>
