@@ -27,7 +27,7 @@ view Page() {
         :surveying => {
           <Scroll survey={game.survey}/>
           <Sundial seconds={game.seconds_taken} daylight={game.village.daylight}/>
-          <Help/>
+          <Help village={game.village}/>
         }
         :judged(verdict, score) => {
           <Hearings verdict={verdict} score={score} village={game.village}/>

@@ -2,6 +2,7 @@
 // Record decides whether their clues are enough.
 import math { tau }
 import random { Rng }
+import ./hazards { Hazards, scatter_pools }
 import ./land { Spot, knot }
 import ./record { Clue, Landmark, Record, slack }
 import ./ring { Ring }
@@ -20,7 +21,7 @@ const max_attempts = 200
 // A field's corners are numbers of landmarks, and go clockwise.
 pub data Field { corners: List<Size> }
 
-pub data Estate { record: Record, fields: List<Field> }
+pub data Estate { record: Record, fields: List<Field>, hazards: Hazards = Hazards {} }
 
 // The same seed always gives the same estate.
 pub fn recede(village: Village, seed: Int) -> Estate {
@@ -50,7 +51,9 @@ fn attempt(village: Village, edit rng: Rng) -> Estate? {
     order.swap(placed, placed + found)
   }
 
-  Estate { record, fields: fields_of(village, order) }
+  pools = scatter_pools(village.pools, record.landmarks.map(landmark => landmark.spot), edit rng)
+  hazards = Hazards { pools, hippo_count: village.hippos }
+  Estate { record, fields: fields_of(village, order), hazards }
 }
 
 // The grid's nodes are numbered row by row.

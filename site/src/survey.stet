@@ -121,7 +121,8 @@ fn Survey.step(edit self, steering: Steering, seconds: F64) {
   (from, ring_before) = (@runner.position(), @runner.taut_ring())
   if @errand is some(post) and from.distance_to(@posts[post].position()) <= throw { @hook(post) }
   heading = @errand.map(post => Steering.toward(@posts[post].position())) else steering
-  @runner.step(heading, 1.0, seconds)
+  @runner.velocity = @estate.hazards.bounce(from, @runner.velocity, @seconds)
+  @runner.step(heading, @estate.hazards.grip_at(from), seconds)
   if @runner.taut_ring() is some(ring) and ring_before == ring and from != @runner.position() {
     @grooves.carve(ring, from, @runner.position())
   }

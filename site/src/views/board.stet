@@ -7,6 +7,7 @@ import ./marks { Boundaries, Grooves, KnottedRope, Reach, Tag }
 import ./posts { Post }
 import ./scenery { Scenery }
 import ./surveyor { Surveyor, Wake }
+import ./wildlife { Hippos, Pools }
 
 pub view Board() {
   <div class="frame" inert={game.phase != :surveying}>
@@ -29,11 +30,13 @@ pub view Board() {
         <Posts/>
         <Villagers verdict={verdict}/>
       } else {
+        <Pools pools={game.survey.estate.hazards.pools}/>
         <Boundaries survey={game.survey}/>
         if game.survey.runner.ring() is some(ring) { <Reach ring={ring}/> }
         <Wake pose={game.pose}/>
         <Grooves survey={game.survey}/>
         <Posts/>
+        <Hippos hazards={game.survey.estate.hazards} seconds={game.survey.seconds}/>
         <RopeRunner/>
       }
     </svg>
