@@ -13,6 +13,7 @@
 header { grid-column: 1 / -1; display: flex; flex-wrap: wrap; align-items: center; gap: 4px; }
 h1 { margin: 0 auto 0 0; color: var(--gold); font-size: 26px; letter-spacing: 0.1em; text-transform: uppercase; }
 h1 span { color: var(--papyrus); font-size: 0.8em; font-style: italic; font-weight: 400; letter-spacing: 0.02em; text-transform: none; }
+.sound { padding: 8px; background: none; color: var(--papyrus); font-size: 20px; line-height: 0; }
 main { display: grid; gap: 8px; align-content: start; container-type: inline-size; }
 
 /* A sheet of papyrus, with a painted border along its top. */

@@ -1,6 +1,8 @@
+import icons { Icon }
 import widgets/dialog
 import widgets/tooltips
 import ./game
+import ./sound
 import ./steering
 import ./views/board { Board }
 import ./views/dock { Dock }
@@ -16,6 +18,7 @@ view Page() {
     <header>
       <h1>"Rope Runner " <span>"of the Nile"</span></h1>
       <Villages/>
+      <SoundSwitch/>
     </header>
     <main>
       <Board/>
@@ -38,6 +41,20 @@ view Page() {
     <dialog.ConfirmDialog/>
     <tooltips.Tooltips/>
   </div>
+}
+
+// A click leaves the focus where it was, so that Space goes on working the rope.
+view SoundSwitch() {
+  <button
+    class="plain sound"
+    aria-label="Sound"
+    data-tip="Sound"
+    aria-pressed={sound.is_on}
+    on.mousedown={event.prevent_default()}
+    on.click={sound.toggle()}
+  >
+    <Icon name={if sound.is_on { icons.volume_2 } else { icons.volume_x }}/>
+  </button>
 }
 
 fn press(event: KeyEvent) {

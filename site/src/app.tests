@@ -300,3 +300,13 @@ test "another flood brings other fields, even if the score couldn't be saved" {
   expect tab.is_visible("Corner 1 of 2")
     and position_of(tab, ".post-0").distance_to(abu()[0]) > 0.01
 }
+
+test "turning the sound off lasts, and leaves Space to the rope" {
+  tab = start()
+  tab.click("Drop stake")
+  tab.click("Sound")
+  tab.press("space")
+  expect tab.is_enabled("Lock")
+  tab.reload()
+  expect tab.attribute("Sound", "aria-pressed") == "false"
+}
