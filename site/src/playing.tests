@@ -1,0 +1,71 @@
+// What page tests do to play the game, and to read its map back.
+import test_tabs { BrowserTab, css, open_tab, wait }
+import ./flood
+import ./vector { Vector }
+
+pub fn map() -> Text { css("#map") }
+
+// Where the first village's four stones and two lost corners truly are.
+pub fn abu() -> List<Vector> {
+  flood.recede(:abu, 3).record.landmarks.map(landmark => landmark.spot.position())
+}
+
+// She skids the same at any frame rate, and fewer frames are quicker to test.
+pub fn start() -> BrowserTab {
+  tab = open_tab("/")
+  tab.set_frame_rate(10)
+  tab.click("Take the rope")
+  tab
+}
+
+// Reads back where a figure is drawn.
+pub fn position_of(tab: BrowserTab, selector: Str) -> Vector {
+  transform = tab.attribute(css(selector), "transform") else panic("it isn't placed")
+  read_pair(transform.replace("translate(", "").cut(')').0)
+}
+
+pub fn read_pair(text: Str) -> Vector {
+  numbers = text.split(',').list().filter_map(number => number.to_float())
+  Vector { x: numbers[0], y: numbers[1] }
+}
+
+pub fn surveyor(tab: BrowserTab) -> Vector { position_of(tab, ".surveyor") }
+
+pub fn run_to(tab: BrowserTab, x: F64, y: F64) {
+  tab.point_at(map(), x, y)
+  tab.pointer_down()
+  wait(6s)
+  tab.pointer_up()
+}
+
+pub fn is_at_rest(tab: BrowserTab) -> Bool {
+  before = surveyor(tab)
+  wait(200ms)
+  surveyor(tab) == before
+}
+
+pub fn hook(tab: BrowserTab, post: Int) {
+  foot = position_of(tab, ".post-{post}")
+  tab.point_at(map(), foot.x, foot.y - 0.5)
+  tab.pointer_down()
+  tab.pointer_up()
+  wait(4s)
+}
+
+// The corners in a polygon's points, or in one piece of a path.
+pub fn corners_in(text: Str) -> List<Vector> {
+  text.split(' ').list().filter(word => word.has(',')).map(read_pair)
+}
+
+pub fn drawn(tab: BrowserTab, selector: Str, attribute: Str) -> Text {
+  tab.attribute(css(selector), attribute) else panic("it isn't drawn")
+}
+
+pub fn stake_and_finish(tab: BrowserTab, stakes: [Vector]) {
+  for stake in stakes {
+    run_to(tab, stake.x, stake.y)
+    tab.click("Drop stake")
+  }
+
+  tab.click("Call farmers")
+}

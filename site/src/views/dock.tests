@@ -1,0 +1,81 @@
+import test_tabs { BrowserTab, css, wait }
+import ../playing { corners_in, drawn, hook, map, position_of, run_to, start, surveyor }
+import ../vector { Vector }
+
+with test_tabs
+
+// The points that the drawn groove passes through.
+fn groove_points(tab: BrowserTab) -> List<Vector> { corners_in(drawn(tab, ".groove", "d")) }
+
+test "the rope is hooked, paid out, locked and let go from the keyboard" {
+  set_time_limit(3m)
+  tab = start()
+  expect tab.is_disabled("Hook")
+  stone = position_of(tab, ".post-3")
+  run_to(tab, stone.x + 2.0, stone.y)
+  tab.press("space")
+  run_to(tab, stone.x + 5.5, stone.y)
+  expect tab.texts(css(".count")) == ["6"] and tab.count(css(".rope-knot")) == 6
+
+  tab.key_down("space")
+  tab.key_repeat("space")
+  tab.key_up("space")
+  for key in ["e", "q", "q"] { tab.press(key) }
+  run_to(tab, stone.x + 8.0, stone.y)
+  expect surveyor(tab).distance_to(stone).is_near(5.0, 0.002)
+  expect tab.texts(css(".knot[aria-pressed=true]")) == ["5"] and tab.count(css(".knot.out")) == 5
+
+  tab.press("space")
+  expect tab.count(css(".rope-knot")) == 0
+}
+
+test "a swing carves an arc, which is colored only at the recorded length" {
+  set_time_limit(3m)
+  tab = start()
+  stone = position_of(tab, ".post-3")
+  hook(tab, 3)
+  expect tab.texts(css(".knot.recorded")) == ["11"]
+    and tab.texts(css(".post-3 .distance")) == ["11"]
+  tab.click("Lock at knot 10")
+  run_to(tab, 17.0, stone.y)
+  expect tab.count(css(".furrow")) == 1 and tab.count(css(".groove")) == 0
+
+  tab.click("Lock at knot 11")
+  run_to(tab, 17.0, stone.y)
+  run_to(tab, stone.x, 17.0)
+  points = groove_points(tab)
+  expect points.all(point => point.distance_to(stone).is_near(11.0, 0.002))
+  expect points[0].distance_to(stone + Vector { x: 11.0 }) < 0.1
+  expect stone.x - 2.5 < points[3].x < stone.x
+}
+
+test "the rope has no knot before its first or after its last" {
+  set_time_limit(3m)
+  tab = start()
+  hook(tab, 3)
+  for (knots, key) in [(1, "q"), (14, "e")] {
+    tab.click("Lock at knot {knots}")
+    tab.press(key)
+    expect tab.count(css(".rope-knot")) == knots
+  }
+}
+
+test "a second finger works the rope once, while the first steers" {
+  set_time_limit(3m)
+  tab = start()
+  hook(tab, 3)
+  tab.finger_down(map(), 10.0, 12.0)
+  wait(500ms)
+  tab.finger_down("Lock", 20.0, 20.0, finger: 2)
+  tab.finger_up(finger: 2)
+  expect tab.is_enabled("Let go")
+}
+
+test "a stake goes in once at her feet, and can be pulled up" {
+  tab = start()
+  tab.press("enter")
+  tab.press("enter")
+  expect tab.count(css(".post")) == 5 and position_of(tab, ".post-4") == surveyor(tab)
+  tab.press_in("Pull up the last stake", "enter")
+  expect tab.count(css(".post")) == 4 and tab.is_disabled("Pull up the last stake")
+}
