@@ -1,6 +1,7 @@
 // The map, on which the game is played.
 import ../game
 import ../steering
+import ./closeup { Closeup }
 import ./drawing { pointed_at, stand_at, view_box }
 import ./fields { Fields, Villagers }
 import ./marks { Boundaries, Grooves, KnottedRope, Reach, Tag }
@@ -40,6 +41,7 @@ pub view Board() {
         <RopeRunner/>
       }
     </svg>
+    <Closeup survey={game.survey}/>
   </div>
 }
 

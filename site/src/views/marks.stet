@@ -23,7 +23,7 @@ pub view Grooves(survey: Survey) {
 
 // It's drawn in thirds, since one SVG arc can't make a whole circle, and is inexact for half of
 // one.
-fn arc_of(groove: Groove) -> Text {
+pub fn arc_of(groove: Groove) -> Text {
   radius = groove.ring.radius
   stops = [0.0, 1.0, 2.0, 3.0].map(thirds => groove.start + groove.sweep * thirds / 3.0)
   "M " + stops.map(angle => pair(groove.ring.point_at(angle))).join(" A {radius} {radius} 0 0 1 ")
