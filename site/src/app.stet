@@ -20,7 +20,8 @@ view Page() {
       <Villages/>
       <SoundSwitch/>
     </header>
-    <main>
+    // Someone who presses the demonstration wants to play.
+    <main on.click={if game.phase == :watching { game.take_the_rope() }}>
       <Board/>
       if game.phase is :judged(_, _) { <Legend/> } else { <Dock/> }
     </main>

@@ -9,12 +9,22 @@ test "the master demonstrates until the player takes over, on fresh mud" {
   tab = open_tab("/")
   tab.set_frame_rate(20)
   expect becomes_true(60s, () => tab.count(css(".post")) == 6)
-  expect becomes_true(20s, () => tab.count(css(".post")) == 5)
+  expect tab.count(css(".true-field")) == 2 and tab.name_of(css("#best-abu")) == "0 of 3 scarabs"
+  expect becomes_true(30s, () => tab.count(css(".post")) == 5)
   tab.press("z")
   expect tab.count(css(".post")) == 5 and tab.count(css(".furrow")) > 0
   tab.press("enter")
   expect tab.is_visible("Corner 1 of 2") and tab.count(css(".furrow")) == 0 and is_at_rest(tab)
   expect tab.is_focused(map())
+}
+
+test "a press on the demonstration starts the game, and does nothing else" {
+  tab = open_tab("/")
+  tab.set_frame_rate(10)
+  (stage, button) = (tab.bounding_box(css("main")), tab.bounding_box(css(".drop")))
+  tab.finger_down(css("main"), button.x - stage.x + 20.0, button.y - stage.y + 20.0)
+  tab.finger_up()
+  expect tab.is_visible("Corner 1 of 2")
 }
 
 test "a best survey is remembered, and play resumes at the next village" {

@@ -14,7 +14,7 @@ pub type Phase = watching | surveying | judged(Verdict, Score)
 
 pub var phase = Phase.watching
 pub var village = Village.abu
-pub var survey = Survey(flood.recede(:abu, 3))
+pub var survey = opening_scene()
 pub var pose = Pose {}
 
 live saved = storage.slot("progress", Progress {})
@@ -22,6 +22,23 @@ live saved = storage.slot("progress", Progress {})
 pub live progress = @saved.value
 pub live seconds_taken: Size = @survey.seconds.to_int_clamped(0, 1_000_000)
 pub live held_rope = @survey.runner.tether.rope
+
+// The master's fields are shown as soon as she has finished, and the player's once they're judged.
+pub live shown_verdict: Verdict? = match @phase {
+  :judged(verdict, _) => verdict
+  :watching if @is_complete => Verdict(@estate, @posts)
+  else => none
+}
+
+// These change far less often than the survey does, so a verdict isn't worked out on every frame.
+live estate = @survey.estate
+live posts = @survey.posts
+live is_complete = @survey.is_complete()
+
+// The page opens with the master in mid-swing, on other fields than the player will get.
+fn opening_scene() -> Survey { master.survey_for(flood.recede(:abu, 144), 9.0) }
+
+pub fn take_the_rope() { start(@progress.next_village()) }
 
 pub action travel(to: Village) {
   skip if running
@@ -82,6 +99,7 @@ task play {
 }
 
 fn advance(seconds: F64) {
+  if @phase == :watching and Window.matches_media("(prefers-reduced-motion: reduce)") { return }
   heading = if @phase == :watching { master.act(edit @survey) } else { steering.wanted }
   @survey.advance(heading, seconds)
   @pose.follow(@survey.runner, seconds)
@@ -90,6 +108,6 @@ fn advance(seconds: F64) {
 task repeat_demonstration {
   run while @phase == :watching and @survey.is_complete()
 
-  await sleep(3s)
+  await sleep(6s)
   lay_out_land(random_seed())
 }

@@ -1,10 +1,23 @@
 // The master surveyor, who plays by herself to show how it's done. She has the same controls and
 // the same record as a player, and no more.
 import ./advice { best_fit }
+import ./flood { Estate }
 import ./land
 import ./runner { Steering }
 import ./survey { Measure, Survey }
 import ./vector { Vector }
+
+// Her survey after this many seconds, or when she finishes if that's sooner.
+pub fn survey_for(take estate: Estate, seconds: F64) -> Survey {
+  var survey = Survey(estate)
+  for _ in 0..(seconds * 25.0).to_int_clamped() {
+    if survey.is_complete() { break }
+    steering = act(edit survey)
+    survey.advance(steering, 1.0 / 25.0)
+  }
+
+  survey
+}
 
 // Works the rope or drops a stake if it's time to, and says which way to run.
 pub fn act(edit survey: Survey) -> Steering {

@@ -25,7 +25,7 @@ pub view Board() {
       on.pointerup={steering.point_to(none)}
       on.pointercancel={steering.point_to(none)}
     >
-      if game.phase is :judged(verdict, _) {
+      if game.shown_verdict is some(verdict) {
         <Grooves survey={game.survey}/>
         <Fields verdict={verdict}/>
         <Posts/>

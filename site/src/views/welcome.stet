@@ -13,9 +13,7 @@ pub view Welcome() {
     <li><strong>"Swing"</strong> " out and carve an arc."</li>
     <li><strong>"Stake"</strong> " the spot where arcs cross."</li>
   </ol>
-  <button class="primary" autofocus on.click={game.start(game.progress.next_village())}>
-    "Take the rope"
-  </button>
+  <button class="primary" autofocus on.click={game.take_the_rope()}>"Take the rope"</button>
   if not game.survey.is_complete() {
     <section>
       <p>"Watch the master find a corner:"</p>
