@@ -78,7 +78,22 @@ pub fn cancel_errand() { @survey.cancel_errand() }
 
 // Once the last stake is in, the same control calls the farmers.
 pub fn stake_or_finish() {
-  if not @survey.is_complete() { return @survey.drop_stake() }
+  if @is_complete {
+    if not settle.running { call_farmers() }
+  } else {
+    @survey.drop_stake()
+    settle()
+  }
+}
+
+// A verdict is final, so a double press on the last stake mustn't ask for one.
+action settle() {
+  restart if running
+
+  await sleep(500ms)
+}
+
+fn call_farmers() {
   verdict = Verdict(@survey.estate, @survey.posts)
   (surveyed, score) = (@village, Score { scarabs: verdict.scarabs(), seconds: @seconds_taken })
   @phase = :judged(verdict, score)

@@ -67,5 +67,6 @@ pub fn stake_and_finish(tab: BrowserTab, stakes: [Vector]) {
     tab.click("Drop stake")
   }
 
+  wait(1s)
   tab.click("Call farmers")
 }

@@ -79,3 +79,15 @@ test "a stake goes in once at her feet, and can be pulled up" {
   tab.press_in("Pull up the last stake", "enter")
   expect tab.count(css(".post")) == 4 and tab.is_disabled("Pull up the last stake")
 }
+
+test "a double press on the last stake doesn't call the farmers" {
+  tab = start()
+  tab.press("enter")
+  tab.key_down("right")
+  wait(1s)
+  tab.double_click("Drop stake")
+  expect tab.is_visible("Every corner is staked")
+  wait(1s)
+  tab.press("enter")
+  expect tab.is_visible("Uproar in the village")
+}
