@@ -21,6 +21,7 @@
 }
 
 body { background: var(--night); }
+dialog { background: var(--papyrus); color: var(--ink); }
 
 /* A recorded distance has the same color in the record, on its post and in its groove. */
 .measure-0 { --measure: #ffc94d; }
@@ -34,7 +35,7 @@ body { background: var(--night); }
 .mood-furious { --mood: #8e1d12; }
 
 /* The whole map has to fit on a phone, so what stands on it is drawn larger there. */
-@media (max-width: 640px) {
+@container (max-width: 560px) {
   .figure { scale: 1.5; }
 }
 

@@ -1,7 +1,7 @@
 /* The map is as large as it can be while the header and the controls still fit in the window. */
 .game {
   display: grid;
-  grid-template-columns: minmax(0, max(26rem, (100dvh - 136px) * 32 / 21)) 320px;
+  grid-template-columns: minmax(0, max(24rem, (100dvh - 136px) * 32 / 21)) clamp(270px, 26vw, 330px);
   gap: 10px 16px;
   place-content: center;
   min-height: 100dvh;
@@ -11,10 +11,10 @@
 }
 
 header { grid-column: 1 / -1; display: flex; flex-wrap: wrap; align-items: center; gap: 4px; }
-h1 { margin: 0 auto 0 0; color: var(--gold); font-size: 26px; letter-spacing: 0.1em; text-transform: uppercase; }
+h1 { margin: 0 auto 0 0; color: var(--gold); font-size: clamp(16px, 2.1vw, 28px); letter-spacing: 0.1em; text-transform: uppercase; }
 h1 span { color: var(--papyrus); font-size: 0.8em; font-style: italic; font-weight: 400; letter-spacing: 0.02em; text-transform: none; }
 .sound { padding: 8px; background: none; color: var(--papyrus); font-size: 20px; line-height: 0; }
-main { display: grid; gap: 8px; align-content: start; container-type: inline-size; }
+.stage { display: grid; gap: 8px; align-content: start; container-type: inline-size; }
 
 /* A sheet of papyrus, with a painted border along its top. */
 aside {
@@ -37,11 +37,10 @@ aside :global(p) { margin: 0; }
 aside :global(hgroup p) { color: var(--faded-ink); font-style: italic; }
 
 /* Beside the map, the papyrus scrolls and doesn't push the map about. */
-@media (min-width: 861px) {
+@media (min-width: 701px) and (orientation: landscape) {
   aside { contain: size; overflow-y: auto; }
 }
 
-@media (max-width: 860px) {
+@media (max-width: 700px), (orientation: portrait) {
   .game { grid-template-columns: minmax(0, 1fr); align-content: start; padding: 8px; }
-  h1 { font-size: 16px; letter-spacing: 0.04em; }
 }

@@ -20,10 +20,16 @@ view Page() {
       <Villages/>
       <SoundSwitch/>
     </header>
-    // Someone who presses the demonstration wants to play.
-    <main on.click={if game.phase == :watching { game.take_the_rope() }}>
-      <Board/>
-      if game.phase is :judged(_, _) { <Legend/> } else { <Dock/> }
+    <main>
+      // Someone who presses the demonstration wants to play.
+      <div
+        class="stage"
+        role="presentation"
+        on.click={if game.phase == :watching { game.take_the_rope() }}
+      >
+        <Board/>
+        if game.phase is :judged(_, _) { <Legend/> } else { <Dock/> }
+      </div>
     </main>
     <aside>
       match game.phase {

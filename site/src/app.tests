@@ -89,3 +89,16 @@ test "turning the sound off lasts, and leaves Space to the rope" {
   tab.reload()
   expect tab.attribute("Sound", "aria-pressed") == "false"
 }
+
+test "the map and its controls fit in the window together" {
+  (width, height) = each((360, 640), (1024, 600), (1920, 950))
+  tab = start()
+  tab.resize(width, height)
+  (top, dock) = (tab.bounding_box(css("header")).y, tab.bounding_box(css(".dock")))
+  expect not tab.overflows_horizontally(css("html")) and dock.y + dock.height - top <= F64(height)
+}
+
+test "nothing that's pressed at random breaks the page" {
+  set_time_limit(3m)
+  start().run_random_steps(40)
+}

@@ -36,8 +36,8 @@ pub view Board() {
         if game.survey.runner.ring() is some(ring) { <Reach ring={ring}/> }
         <Wake pose={game.pose}/>
         <Grooves survey={game.survey}/>
-        <Posts/>
         <Hippos hazards={game.survey.estate.hazards} seconds={game.survey.seconds}/>
+        <Posts/>
         <RopeRunner/>
       }
     </svg>
@@ -64,7 +64,11 @@ view Posts() {
         <circle class="halo" cy="-15" r="27"/>
         <Post post={post} stone_count={game.survey.estate.record.stone_count}/>
         if @measures.find_where(measure => measure.post == post) is some(index) {
-          <Tag class="distance measure-{index}" number={@measures[index].knots} height={50}/>
+          <Tag
+            class="distance measure-{index}"
+            number={@measures[index].knots}
+            height={if spot.position().y < 1.7 { -20 } else { 50 }}
+          />
         }
       </g>
     </g>

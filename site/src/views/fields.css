@@ -27,3 +27,8 @@ text { fill: var(--ink); font-size: 14px; text-anchor: middle; }
 @keyframes string { from { stroke-dashoffset: 1; } }
 @keyframes cheer { to { translate: 0 -10px; } }
 @keyframes shake { from { rotate: -8deg; } to { rotate: 8deg; } }
+
+/* A small map has room for faces alone, and the papyrus has the rest. */
+@container (max-width: 560px) {
+  .villager rect, .villager text { display: none; }
+}

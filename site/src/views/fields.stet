@@ -47,7 +47,7 @@ pub view Villagers(verdict: Verdict) {
     name="Goatherd"
     person={3}
     hearing={verdict.goatherd}
-    position={Vector { x: F64(land.width), y: 10.0 }}
+    position={Vector { x: F64(land.width) + 0.7, y: 10.0 }}
   />
 }
 

@@ -17,3 +17,8 @@ text { fill: var(--number, var(--ink)); font: 700 14px sans-serif; letter-spacin
   70% { opacity: 0.9; }
   to { scale: 1.3; opacity: 0; }
 }
+
+@container (max-width: 560px) {
+  .groove { stroke-width: 0.16; }
+  .reach, .boundaries { stroke-width: 0.09; }
+}

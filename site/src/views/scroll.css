@@ -4,4 +4,4 @@ li.hooked { background: #fffc; outline: 2px solid var(--ink); }
 li span { flex: 1; line-height: 1.15; }
 strong { display: block; font-size: 22px; }
 .emblem { width: 48px; height: 48px; border-radius: 5px; background: var(--measure); }
-.advice { min-height: 5.4em; padding: 8px 12px; border-left: 4px solid var(--ochre); background: #a5371e12; line-height: 1.35; }
+.advice { flex: none; min-height: 5em; padding: 8px 12px; border-left: 4px solid var(--ochre); background: #a5371e12; line-height: 1.35; }

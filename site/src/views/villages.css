@@ -5,7 +5,7 @@ nav [aria-current="true"] { box-shadow: inset 0 -2px var(--gold); }
 footer { display: flex; gap: 8px; }
 footer button { flex: 1; height: 44px; padding: 0 6px; font-size: 17px; }
 
-@media (max-width: 860px) {
+@media (max-width: 700px), (orientation: portrait) {
   nav { order: 1; width: 100%; }
   nav button { padding-inline: 0; }
 }

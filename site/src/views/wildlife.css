@@ -1,5 +1,5 @@
 path { stroke-linecap: round; stroke-linejoin: round; }
-.water { fill: #6fa9bd55; stroke: #20150e55; stroke-width: 0.09; }
+.water { fill: #2f86b08c; stroke: #20150e55; stroke-width: 0.09; }
 .gleam { stroke: #fff5; stroke-width: 0.025; }
 .shadow { fill: #0004; }
 .legs { stroke: #359fb0; stroke-width: 11; }
