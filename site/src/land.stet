@@ -38,10 +38,3 @@ pub fn Spot.is_within(self, length: Length, other: Spot) -> Bool {
 pub fn has(position: Vector) -> Bool {
   0.0 <= position.x <= F64(width) and 0.0 <= position.y <= F64(height)
 }
-
-pub proof fn squares_keep_order(small: Int, large: Int) {
-  require -large <= small <= large or large <= small <= -large
-  claim small * small <= large * large
-
-  prove (large - small) * (large + small) >= 0
-}

@@ -143,6 +143,7 @@ fn Plot.squared_distances(self, origin: Spot) -> (Int, Int) {
       across.0 + down.0 <= spot.squared_distance(origin) <= across.1 + down.1
     }
   } by {
+    // A squared distance has a part for each axis, and each is bounded by itself.
     bounds_square(@west - origin.x, spot.x - origin.x, @east - origin.x)
     bounds_square(@north - origin.y, spot.y - origin.y, @south - origin.y)
   }
@@ -159,11 +160,5 @@ fn squares_between(low: Int, high: Int) -> (Int, Int) {
 proof fn bounds_square(low: Int, n: Int, high: Int) {
   claim if low <= n <= high {
     squares_between(low, high).0 <= n * n <= squares_between(low, high).1
-  }
-
-  if low <= n <= high {
-    if low > 0 { land.squares_keep_order(low, n) }
-    if high < 0 { land.squares_keep_order(high, n) }
-    if n < 0 { land.squares_keep_order(n, low) } else { land.squares_keep_order(n, high) }
   }
 }

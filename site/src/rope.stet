@@ -92,7 +92,7 @@ fn scaled(offset: Int, length: Length, distance: Int) -> Int {
 
   size = offset.abs() * length / distance
   shrunk = if offset < 0 { -size } else { size }
-  proof land.squares_keep_order(shrunk * distance, offset * length)
+  proof squares_keep_order(shrunk * distance, offset * length)
   shrunk
 }
 
@@ -103,6 +103,10 @@ proof fn shrinks(x: Int, y: Int, east: Int, south: Int, length: Int, distance: I
   require (south * distance) * (south * distance) <= (y * length) * (y * length)
   claim east * east + south * south <= length * length
 
-  prove (east * east + south * south) * (distance * distance) <= (x * x + y * y) * (length * length)
   prove (x * x + y * y) * (length * length) <= (distance * distance) * (length * length)
+}
+
+proof fn squares_keep_order(small: Int, large: Int) {
+  require -large <= small <= large or large <= small <= -large
+  claim small * small <= large * large
 }
