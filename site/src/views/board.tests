@@ -1,5 +1,5 @@
-import test_tabs { wait }
-import ../playing { is_at_rest, map, run_to, start, surveyor }
+import test_tabs { css, wait }
+import ../playing { abu, corners_in, drawn, is_at_rest, map, position_of, run_to, start, surveyor }
 import ../vector { Vector }
 
 with test_tabs
@@ -32,4 +32,39 @@ test "an interrupted touch stops steering her" {
   tab.cancel_touch()
   wait(1500ms)
   expect is_at_rest(tab) and surveyor(tab).x < 8.0
+}
+
+test "a press on the mud, or a key, calls her back from running to a stone" {
+  set_time_limit(3m)
+  tab = start()
+  tab.click(css(".post-0"))
+  wait(500ms)
+  expect not is_at_rest(tab)
+  if each(true, false) {
+    run_to(tab, 3.0, 15.0)
+  } else {
+    tab.key_down("left")
+    wait(4s)
+  }
+
+  expect surveyor(tab).x < 4.0 and tab.count(css(".rope")) == 0
+}
+
+test "a boundary is drawn only where both its ends are known" {
+  ends = corners_in(drawn(start(), ".boundaries", "d"))
+  stones = abu()
+  expect ends.size == 6
+  expect ends.filter_map(end => stones.find_where(stone => stone.distance_to(end) < 0.01))
+    == [3, 2, 2, 0, 0, 1]
+}
+
+test "Waset has two pools, and a hippo that sets off when she does" {
+  tab = start()
+  expect tab.count(css(".pool, .hippo")) == 0
+  tab.click("Survey Waset")
+  wait(1s)
+  expect tab.count(css(".pool")) == 2 and position_of(tab, ".hippo") == Vector { x: 23.4, y: 9.0 }
+  tab.key_down("up")
+  wait(5s)
+  expect position_of(tab, ".hippo").distance_to(Vector { x: 21.87, y: 13.87 }) < 0.15
 }

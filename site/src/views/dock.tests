@@ -43,6 +43,7 @@ test "a swing carves an arc, which is colored only at the recorded length" {
   tab.click("Lock at knot 11")
   run_to(tab, 17.0, stone.y)
   run_to(tab, stone.x, 17.0)
+  expect drawn(tab, ".groove", "d").contains(" A 11 11 0 0 1 ")
   points = groove_points(tab)
   expect points.all(point => point.distance_to(stone).is_near(11.0, 0.002))
   expect points[0].distance_to(stone + Vector { x: 11.0 }) < 0.1
