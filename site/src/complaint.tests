@@ -1,3 +1,4 @@
+import ./offcuts { covers, ground_lost, rounds_to }
 import ./polygon { Polygon, overlay }
 import ./vector { Vector }
 
@@ -44,19 +45,6 @@ fn quadrilateral(corners: [(Offset, Offset); 4]) -> Polygon {
   shape(corners.map(((x, y)) => (F64(x), F64(y))))
 }
 
-// A second way to tell what's inside: in just one of the two triangles that a diagonal makes.
-fn covers(outline: Polygon, point: Vector) -> Bool {
-  [a, b, c, d] = outline.corners else panic("not a quadrilateral")
-  is_in_triangle(a, b, c, point) != is_in_triangle(a, c, d, point)
-}
-
-fn is_in_triangle(a: Vector, b: Vector, c: Vector, point: Vector) -> Bool {
-  sides = [(a, b), (b, c), (c, a)].map(
-    ((p, q)) => (q.x - p.x) * (point.y - p.y) - (q.y - p.y) * (point.x - p.x)
-  )
-  sides.all(side => side > 0.0) or sides.all(side => side < 0.0)
-}
-
 test "the loss agrees with counting grains of barley" (
   first: [(Offset, Offset); 4],
   second: [(Offset, Offset); 4],
@@ -73,8 +61,19 @@ test "the loss agrees with counting grains of barley" (
       y: (F64(i + 1) * 0.6180339887).floor_mod(1.0),
     } * 12.0
 
-    if covers(before, grain) and not covers(after, grain) { lost += 1 }
+    if covers(before.corners, grain) and not covers(after.corners, grain) { lost += 1 }
   }
 
   expect (Complaint(overlay([before], [after])).lost * 10 - lost).abs() <= 30
+}
+
+// On so small a grid, corners often coincide and edges often run along each other.
+test "the loss and the gain are right to the nearest tenth" (
+  first: [(Offset, Offset); 4],
+  second: [(Offset, Offset); 4],
+) {
+  (before, after) = (quadrilateral(first), quadrilateral(second))
+  complaint = Complaint(overlay([before], [after]))
+  expect rounds_to(ground_lost([before.corners], [after.corners]), complaint.lost)
+  expect rounds_to(ground_lost([after.corners], [before.corners]), complaint.gained)
 }

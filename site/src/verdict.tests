@@ -1,4 +1,9 @@
+import random
+import ./flood
 import ./helpers { at, two_fields }
+import ./offcuts { area_of, covers, ground_lost, middle_of, rounds_to }
+import ./vector { Vector }
+import ./village { Village }
 
 fn staked(middle: Spot, last: Spot) -> Verdict {
   estate = two_fields()
@@ -29,4 +34,50 @@ test "staking too wide pleases the farmers, and robs the goatherd" {
 test "an allowance may be used to the full" {
   expect [15.0, 15.1, 20.0, 20.1].map(x => staked(at(8.0, 9.0), at(x, 9.0)).scarabs())
     == [3, 2, 1, 0]
+}
+
+fn true_spots(estate: Estate) -> List<Spot> { estate.record.landmarks.map(mark => mark.spot) }
+
+fn outlines(estate: Estate, spots: [Spot]) -> List<List<Vector>> {
+  estate.fields.map(field => field.corners.map(i => spots[i].position()))
+}
+
+fn expect_fair(hearing: Hearing, before: [List<Vector>], after: [List<Vector>]) {
+  lost = ground_lost(before, after)
+  expect rounds_to(lost, hearing.complaint.lost)
+  expect rounds_to(ground_lost(after, before), hearing.complaint.gained)
+
+  // The ground that's drawn in red is that same ground.
+  expect hearing.lost_ground.sum(piece => area_of(piece.corners)).is_near(lost, 0.001)
+  for piece in hearing.lost_ground.filter(piece => area_of(piece.corners) > 0.001) {
+    point = middle_of(piece.corners) + Vector { x: 1e-9, y: 3e-10 }  // This is off any diagonal.
+    expect before.any(field => covers(field, point))
+      and not after.any(field => covers(field, point))
+  }
+}
+
+// How far a stake may be from its corner, in knots. The worst are anywhere on the land.
+table Care | reach: F64 {
+  careful  | 0.3
+  hasty    | 3.0
+  wild     | 26.0
+}
+
+test "in every village, everyone complains of their own ground" (seed: u32, care: Care) {
+  set_time_limit(120s)
+  var rng = random.new(seed)
+  for village in Village.all {
+    estate = flood.recede(village, seed)
+    var posts = true_spots(estate)
+    for edit stake in posts[village.stones..] {
+      slip = Vector { x: rng.float() * 2.0 - 1.0, y: rng.float() * 2.0 - 1.0 } * care.reach
+      stake = Spot.nearest(stake.position() + slip)
+    }
+
+    verdict = Verdict(estate, posts)
+    (before, after) = (outlines(estate, true_spots(estate)), outlines(estate, posts))
+    expect verdict.farmers.size == village.columns * village.rows
+    for i, farmer in verdict.farmers { expect_fair(farmer, [before[i]], [after[i]]) }
+    expect_fair(verdict.goatherd, after, before)
+  }
 }

@@ -1,18 +1,8 @@
 import test_tabs { css }
+import ../offcuts { area_of }
 import ../playing { abu, corners_in, drawn, stake_and_finish, start }
-import ../vector { Vector }
 
 with test_tabs
-
-fn area_of(corners: [Vector]) -> F64 {
-  var doubled = 0.0
-  for i, corner in corners {
-    next = corners[(i + 1) % corners.size]
-    doubled += corner.x * next.y - next.x * corner.y
-  }
-
-  doubled.abs() / 2.0
-}
 
 test "stakes on the true corners delight everyone" {
   set_time_limit(3m)
