@@ -18,6 +18,11 @@ pub table mood_after(lost: Area) -> Mood {
   else     => :furious
 }
 
+// These are the figures that README.md gives, in tenths.
+claim every lost: Area {
+  Int(mood_after(lost)) == [10, 25, 60, 150].count(least => lost >= least)
+}
+
 // Nobody complains who has lost nothing, and whoever has lost more is at least as cross.
 claim mood_after(0) == :delighted
 
@@ -32,9 +37,18 @@ pub type Complaint { pub readonly lost: Area, pub readonly gained: Area, pub rea
   claim @mood == mood_after(@lost)
 
 pub fn Complaint.new(patches: [Patch]) -> Complaint {
+  claim counts_loss(result, patches)
+  claim if patches.all(patch => patch.is_owned or not patch.was_owned) { result.lost == 0 }
+
   lost = area_of(lost_patches(patches))
   gained = area_of(patches.filter(patch => patch.is_owned and not patch.was_owned))
   Complaint { lost, gained, mood: mood_after(lost) }
+}
+
+// The figure is the area of the patches that were owned and no longer are, to the nearest tenth.
+pub spec fn counts_loss(complaint: Complaint, patches: [Patch]) -> Bool {
+  lost = patches.filter(patch => patch.was_owned and not patch.is_owned)
+  complaint.lost == (lost.sum(patch => patch.area) * 10.0).round().to_int_clamped(0, 26 * 18 * 10)
 }
 
 pub fn lost_patches(patches: [Patch]) -> List<Patch> {
@@ -42,9 +56,7 @@ pub fn lost_patches(patches: [Patch]) -> List<Patch> {
 }
 
 fn area_of(patches: [Patch]) -> Area {
-  var total = 0.0
-  for patch in patches { total += patch.area }
-  (total * 10.0).round().to_int_clamped(0, whole_land)
+  (patches.sum(patch => patch.area) * 10.0).round().to_int_clamped(0, whole_land)
 }
 
 pub fn square_knots(area: Int) -> Text { "{area / 10}.{area % 10}" }

@@ -5,7 +5,10 @@ import ./vector { Vector }
 // The square knots that are inside one of the quadrilaterals `before`, and none of those `after`.
 pub fn ground_lost(before: [List<Vector>], after: [List<Vector>]) -> F64 {
   whole: List<Vector> = [
-    Vector {}, Vector { x: 26.0 }, Vector { x: 26.0, y: 18.0 }, Vector { y: 18.0 },
+    Vector {},
+    Vector { x: 26.0 },
+    Vector { x: 26.0, y: 18.0 },
+    Vector { y: 18.0 },
   ]
   var offcuts: List<List<Vector>> = [whole]
   for corners in before + after {
@@ -44,7 +47,9 @@ fn right_of(shape: [Vector], from: Vector, to: Vector) -> List<Vector> {
     next = shape[(i + 1) % shape.size]
     (here, there) = (side(from, to, corner), side(from, to, next))
     if here >= 0.0 { kept.push(corner) }
-    if here * there < 0.0 { kept.push(corner + (next - corner) * (here / (here - there))) }
+    if here * there < 0.0 {
+      kept.push(corner + (next - corner) * (here / (here - there)))
+    }
   }
 
   kept

@@ -23,6 +23,8 @@ pub fn Polygon.has(self, point: Vector) -> Bool {
 // Cuts the ground into strips from west to east, so narrow that no edge ends or meets another
 // inside one. The edges then divide each strip into trapezoids.
 pub fn overlay(before: [Polygon], after: [Polygon]) -> List<Patch> {
+  claim every patch in result { is_labeled(patch, before, after) }
+
   edges = (before + after).flat_map(polygon => polygon.edges())
   cuts = strip_borders(edges)
   var patches = List<Patch>()
@@ -39,6 +41,12 @@ pub fn overlay(before: [Polygon], after: [Polygon]) -> List<Patch> {
   }
 
   patches
+}
+
+// A patch belongs to whoever owns its middle.
+pub spec fn is_labeled(patch: Patch, before: [Polygon], after: [Polygon]) -> Bool {
+  patch.was_owned == before.any(polygon => polygon.has(patch.outline.middle()))
+    and patch.is_owned == after.any(polygon => polygon.has(patch.outline.middle()))
 }
 
 fn strip_borders(edges: [Edge]) -> List<F64> {

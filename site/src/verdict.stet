@@ -1,5 +1,5 @@
 // What the village makes of a finished survey.
-import ./complaint { Complaint, lost_patches }
+import ./complaint { Complaint, counts_loss, lost_patches }
 import ./flood { Estate }
 import ./land { Spot }
 import ./polygon { Polygon, overlay }
@@ -11,14 +11,42 @@ pub data Hearing { complaint: Complaint, lost_ground: List<Polygon> }
 
 // The goatherd grazes all the land round the fields. Without someone to speak for that, a surveyor
 // could please every farmer by staking far too wide.
-pub data Verdict {
-  true_fields: List<Polygon>,
-  staked_fields: List<Polygon>,
-  farmers: List<Hearing>,
-  goatherd: Hearing,
+pub type Verdict {
+  pub readonly true_fields: List<Polygon>,
+  pub readonly staked_fields: List<Polygon>,
+  pub readonly farmers: List<Hearing>,
+  pub readonly goatherd: Hearing,
 }
 
 pub fn Verdict.new(estate: Estate, posts: [Spot]) -> Verdict {
+  spec count = estate.fields.size
+  claim result.true_fields.size == count and result.staked_fields.size == count
+  claim result.farmers.size == count
+
+  // A true field runs between its own landmarks, and a staked one between the posts for those.
+  claim every i, field in estate.fields {
+    result.true_fields[i].corners.size == field.corners.size
+      and result.staked_fields[i].corners.size == field.corners.size
+      and (every k, corner in field.corners {
+        identical(result.true_fields[i].corners[k], estate.record.landmarks[corner].spot.position())
+          and identical(result.staked_fields[i].corners[k], posts[corner].position())
+      })
+  }
+
+  // Each farmer is heard about their own field, and the goatherd about all the land outside them.
+  claim every i, farmer in result.farmers {
+    is_about(farmer, [result.true_fields[i]], [result.staked_fields[i]])
+  }
+
+  claim is_about(result.goatherd, result.staked_fields, result.true_fields)
+
+  // Whatever she did to the neighbors, a farmer whose own corners are right has no complaint.
+  claim every i, field in estate.fields {
+    if field.corners.all(corner => posts[corner] == estate.record.landmarks[corner].spot) {
+      result.farmers[i].complaint.mood == :delighted
+    }
+  }
+
   true_fields = fields_at(estate, estate.record.landmarks.map(landmark => landmark.spot))
   staked_fields = fields_at(estate, posts)
   farmers = List.filled_by(true_fields.size, i => hear([true_fields[i]], [staked_fields[i]]))
@@ -28,11 +56,19 @@ pub fn Verdict.new(estate: Estate, posts: [Spot]) -> Verdict {
   Verdict { true_fields, staked_fields, farmers, goatherd }
 }
 
+// The complaint counts the ground that's inside `before` and outside `after`.
+spec fn is_about(hearing: Hearing, before: [Polygon], after: [Polygon]) -> Bool {
+  counts_loss(hearing.complaint, overlay(before, after))
+}
+
 fn fields_at(estate: Estate, spots: [Spot]) -> List<Polygon> {
   estate.fields.map(field => Polygon { corners: field.corners.map(i => spots[i].position()) })
 }
 
 fn hear(before: [Polygon], after: [Polygon]) -> Hearing {
+  claim is_about(result, before, after)
+  claim if identical(before, after) { result.complaint.lost == 0 }
+
   patches = overlay(before, after)
   Hearing {
     complaint: Complaint(patches),
@@ -50,4 +86,12 @@ pub fn Verdict.allowances(self) -> List<Int> {
   [120, 50, 20].map(for_a_field => for_a_field * @farmers.size)
 }
 
-pub fn Verdict.scarabs(self) -> Scarabs { @allowances().count(most => @total_lost() <= most) }
+pub fn Verdict.scarabs(self) -> Scarabs {
+  // These are the figures that README.md gives, in tenths.
+  spec lost = @farmers.sum(farmer => farmer.complaint.lost) + @goatherd.complaint.lost
+  claim (result >= 1) == (lost <= 120 * @farmers.size)
+  claim (result >= 2) == (lost <= 50 * @farmers.size)
+  claim (result >= 3) == (lost <= 20 * @farmers.size)
+
+  @allowances().count(most => @total_lost() <= most)
+}
