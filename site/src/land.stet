@@ -27,6 +27,11 @@ pub fn Spot.nearest(position: Vector) -> Spot {
 
 pub fn Spot.position(self) -> Vector { Vector { x: F64(@x), y: F64(@y) } / F64(knot) }
 
+// Claims measure with this, so that a slip in the code's own measuring can't fool them.
+pub spec fn squared_gap(a: Spot, b: Spot) -> Int {
+  (a.x - b.x) * (a.x - b.x) + (a.y - b.y) * (a.y - b.y)
+}
+
 pub fn Spot.squared_distance(self, other: Spot) -> Int {
   (@x - other.x) * (@x - other.x) + (@y - other.y) * (@y - other.y)
 }

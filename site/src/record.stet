@@ -1,6 +1,6 @@
 // The second rule: every lost corner has enough recorded distances from earlier landmarks to
 // identify it.
-import ./land { Length, Spot, X, Y, knot }
+import ./land { Length, Spot, X, Y, knot, squared_gap }
 import ./rope { Knots }
 
 // A recorded distance is a whole number of knots, and is right to within this much.
@@ -27,15 +27,27 @@ pub type Record { pub readonly landmarks: List<Landmark>, pub readonly stone_cou
   }
   claim every i in @stone_count..@landmarks.size { is_identified(@landmarks[i]) }
 
-// The corner fits its clues, and nowhere else on the land does.
+// The corner agrees with its clues, and nowhere else on the land does. This and the next two say
+// what README.md promises, and so take no limit or helper from the code that they judge.
 spec fn is_identified(corner: Landmark) -> Bool {
-  fits(corner.spot, corner.clues, slack)
+  agrees_to_a_25th(corner.spot, corner.clues)
     and (every spot: Spot {
-      if fits(spot, corner.clues, slack) { spot.is_within(stride, corner.spot) }
+      if agrees_to_a_25th(spot, corner.clues) { is_within_a_quarter(spot, corner.spot) }
     })
 }
 
+spec fn agrees_to_a_25th(spot: Spot, clues: [Clue]) -> Bool {
+  every clue in clues {
+    (least, most) = ((25 * clue.knots - 1) * knot, (25 * clue.knots + 1) * knot)
+    least * least <= 25 * 25 * squared_gap(spot, clue.origin) <= most * most
+  }
+}
+
+spec fn is_within_a_quarter(a: Spot, b: Spot) -> Bool { 4 * 4 * squared_gap(a, b) <= knot * knot }
+
 pub fn Record.new(stones: [Spot]) -> Record {
+  claim result.stone_count == stones.size and result.landmarks.map(stone => stone.spot) == stones
+
   Record { landmarks: stones.map(spot => Landmark { spot }), stone_count: stones.size }
 }
 
@@ -43,6 +55,14 @@ pub fn Record.corner_count(self) -> Size { @landmarks.size - @stone_count }
 
 // Returns false, and adds nothing, unless the corner's clues identify it.
 pub fn Record.add(edit self, corner: Landmark) -> Bool {
+  spec has_landmarks = every clue in corner.clues {
+    (old @landmarks).get(clue.from)?.spot == clue.origin
+  }
+
+  claim result == (has_landmarks and is_identified(corner))
+  claim @landmarks == if result { old @landmarks + [corner] } else { old @landmarks }
+  claim @stone_count == old @stone_count
+
   for clue in corner.clues {
     if @landmarks.get(clue.from)?.spot != clue.origin { return false }
   }
@@ -64,10 +84,8 @@ fn fits(spot: Spot, clues: [Clue], within: Slack) -> Bool {
 
 // Whether all the spots that fit the clues, to `within`, are `near` the corner.
 pub fn Landmark.has_no_rival(self, within: Slack, near: Length) -> Bool {
-  claim if result {
-    every spot: Spot {
-      if fits(spot, @clues, within) { spot.is_within(near, @spot) }
-    }
+  claim result == every spot: Spot {
+    if fits(spot, @clues, within) { spot.is_within(near, @spot) }
   }
 
   whole = Plot { west: 0, east: land.width * knot, north: 0, south: land.height * knot }
@@ -77,10 +95,8 @@ pub fn Landmark.has_no_rival(self, within: Slack, near: Length) -> Bool {
 // There are billions of spots, so this clears a whole plot at once where it can, and otherwise
 // halves it.
 fn Landmark.has_no_rival_in(self, plot: Plot, within: Slack, near: Length) -> Bool {
-  claim if result {
-    every spot: Spot {
-      if plot.has(spot) and fits(spot, @clues, within) { spot.is_within(near, @spot) }
-    }
+  claim result == every spot: Spot {
+    if plot.has(spot) and fits(spot, @clues, within) { spot.is_within(near, @spot) }
   }
 
   if plot.squared_distances(@spot).1 <= near * near { return true }
@@ -88,7 +104,13 @@ fn Landmark.has_no_rival_in(self, plot: Plot, within: Slack, near: Length) -> Bo
     if clue.misses(plot, within) { return true }
   }
 
-  (first, second) = plot.halves() else return false
+  (first, second) = plot.halves() else {
+    // This is a single spot, which is far from the corner and misses no clue.
+    spec rival = Spot { x: plot.west, y: plot.north }
+    prove plot.has(rival) and fits(rival, @clues, within) and not rival.is_within(near, @spot)
+    return false
+  }
+
   @has_no_rival_in(first, within, near) and @has_no_rival_in(second, within, near)
 }
 
@@ -99,6 +121,10 @@ fn Clue.misses(self, plot: Plot, within: Slack) -> Bool {
     }
   }
 
+  claim if plot.west == plot.east and plot.north == plot.south {
+    result or @fits(Spot { x: plot.west, y: plot.north }, within)
+  }
+
   (short, long) = (@knots * knot - within, @knots * knot + within)
   (least, most) = plot.squared_distances(@origin)
   most < short * short or least > long * long
@@ -106,6 +132,7 @@ fn Clue.misses(self, plot: Plot, within: Slack) -> Bool {
 
 // A rectangle of spots, with its edges.
 type Plot { west: X, east: X, north: Y, south: Y }
+  claim @west <= @east and @north <= @south
 
 spec fn Plot.has(self, spot: Spot) -> Bool {
   @west <= spot.x <= @east and @north <= spot.y <= @south
@@ -114,10 +141,10 @@ spec fn Plot.has(self, spot: Spot) -> Bool {
 // This is none for a single spot.
 fn Plot.halves(self) -> (Plot, Plot)? {
   claim if result is some((first, second)) {
-    every spot: Spot {
-      if @has(spot) { first.has(spot) or second.has(spot) }
-    }
+    every spot: Spot { @has(spot) == (first.has(spot) or second.has(spot)) }
   }
+
+  claim (result is none) == (@west == @east and @north == @south)
 
   if @east - @west > max(@south - @north, 0) {
     middle = (@west + @east) / 2
@@ -134,6 +161,10 @@ fn Plot.halves(self) -> (Plot, Plot)? {
 fn Plot.squared_distances(self, origin: Spot) -> (Int, Int) {
   claim every spot: Spot {
     if @has(spot) { result.0 <= spot.squared_distance(origin) <= result.1 }
+  }
+
+  claim if @west == @east and @north == @south {
+    result.0 == result.1 and result.0 == squared_gap(Spot { x: @west, y: @north }, origin)
   }
 
   across = squares_between(@west - origin.x, @east - origin.x)
@@ -158,6 +189,7 @@ fn squares_between(low: Int, high: Int) -> (Int, Int) {
 }
 
 proof fn bounds_square(low: Int, n: Int, high: Int) {
+  require -land.width * knot <= low and high <= land.width * knot
   claim if low <= n <= high {
     squares_between(low, high).0 <= n * n <= squares_between(low, high).1
   }

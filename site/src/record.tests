@@ -39,6 +39,15 @@ test "rings that only graze each other are too vague" {
   expect not record.add(corner(record, at(13.0, 9.0), [8, 8]))
 }
 
+// Both pairs of rings cross just once on the land. A spot 0.04 inside both of the first pair is
+// 0.32 of a knot from the corner, and for the second pair the worst is 0.21.
+test "a shallow crossing has to fix its corner to a quarter of a knot" {
+  var vague = Record([at(3.0, 0.0), at(22.8, 0.0)])
+  expect not vague.add(corner(vague, at(12.9, 1.4107), [10, 10]))
+  var sharp = Record([at(3.0, 0.0), at(22.6, 0.0)])
+  expect sharp.add(corner(sharp, at(12.8, 1.99), [10, 10]))
+}
+
 test "a distance that's wrong is refused" {
   var record = Record([at(10.0, 1.0), at(16.0, 1.0)])
   expect not record.add(corner(record, at(13.0, 5.1), [5, 5]))
