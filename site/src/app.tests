@@ -1,4 +1,4 @@
-import test_tabs { becomes_true, css, open_tab, wait }
+import test_tabs { BrowserTab, becomes_true, css, open_tab, wait }
 import ./playing { abu, hook, is_at_rest, map, position_of, stake_and_finish, start }
 import ./vector { Vector }
 
@@ -41,6 +41,29 @@ test "a best survey is remembered, and play resumes at the next village" {
   expect tab.name_of(css("#best-nekhen")) == "0 of 3 scarabs"
   tab.click("Take the rope")
   expect tab.is_visible("Corner 1 of 4")
+}
+
+// Stakes Abu's two corners by the river, which earns nothing.
+fn botch(tab: BrowserTab) {
+  tab.press("enter")
+  tab.key_down("down")
+  wait(1s)
+  tab.key_up("down")
+  tab.press("enter")
+  wait(1s)
+}
+
+test "a poor survey leaves the bests alone, even those that another tab has just saved" {
+  tab = start()
+  botch(tab)
+  saved = `{"bests":{"abu":{"scarabs":3,"seconds":74},"iunu":{"scarabs":2,"seconds":300}}}`
+  tab.store(:local, "progress", saved, is_heard: each(true, false))
+  tab.click("Call farmers")
+  expect tab.name_of(css("aside .scarabs")) == "0 of 3 scarabs"
+  expect tab.stored(:local, "progress") == saved
+  tab.reload()
+  expect tab.name_of(css("#best-abu")) == "3 of 3 scarabs, and the sun"
+  expect tab.name_of(css("#best-iunu")) == "2 of 3 scarabs"
 }
 
 test "the sun waits for her first move, and a survey after dark still counts" {

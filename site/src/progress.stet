@@ -22,6 +22,25 @@ pub fn Progress.add(edit self, village: Village, score: Score) {
     @bests.get(name) is some(after) and after.scarabs >= before.scarabs
   }
 
+  // Nor is a sun, whether it was earned before or by this survey.
+  claim every place: Village {
+    if (old @best(place)) is some(before) and before.earns_sun(place) {
+      @best(place) is some(after) and after.earns_sun(place)
+    }
+  }
+
+  claim if score.earns_sun(village) { @best(village) is some(after) and after.earns_sun(village) }
+
+  // The village keeps the better of the two surveys, time and all, and no other village changes.
+  claim @bests.get(village.name) == match (old @bests).get(village.name) {
+    some(before) if not beats(score, before) => before
+    else => score
+  }
+
+  claim every name: Text {
+    if name != village.name { @bests.get(name) == (old @bests).get(name) }
+  }
+
   if @best(village) is some(best)
       and (best.scarabs, score.seconds) >= (score.scarabs, best.seconds) {
     return
@@ -30,8 +49,19 @@ pub fn Progress.add(edit self, village: Village, score: Score) {
   @bests[village.name] = score
 }
 
+spec fn beats(one: Score, other: Score) -> Bool {
+  one.scarabs > other.scarabs or (one.scarabs == other.scarabs and one.seconds < other.seconds)
+}
+
 pub fn Progress.next_village(self) -> Village {
   Village.all.first_where(village => (@best(village)?.scarabs else 0) == 0) else :abu
+}
+
+test "the sun takes three scarabs, and the last second of daylight is in time" {
+  expect [(3, 74), (3, 75), (2, 1)].map(
+    ((scarabs, seconds)) => Score { scarabs, seconds }.earns_sun(:abu)
+  ) == [true, false, false]
+  expect Score { scarabs: 3, seconds: 269 }.earns_sun(:iunu)
 }
 
 test "more scarabs beat a quicker time, which only settles a tie" {
