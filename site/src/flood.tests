@@ -1,3 +1,5 @@
+import ./offcuts { area_of, ground_lost }
+
 fn is_convex_and_clockwise(corners: [Vector]) -> Bool {
   corners.size.all_below(i => {
     (a, b, c) = (corners[i], corners[(i + 1) % corners.size], corners[(i + 2) % corners.size])
@@ -30,4 +32,24 @@ test "every flood leaves a village that can be surveyed" (village: Village, seed
 test "a seed decides the estate" {
   expect recede(:waset, 1) == recede(:waset, 1)
   expect recede(:waset, 1) != recede(:waset, 2)
+}
+
+test "the fields fit together, and a stake can go on every corner" (seed: u32) {
+  set_time_limit(120s)
+  for village in Village.all {
+    // The first of these is what every new player gets.
+    for estate in [recede(village, village.seed), recede(village, seed)] {
+      spots = estate.record.landmarks.map(landmark => landmark.spot.position())
+      for i, spot in spots {
+        expect estate.fields.any(field => field.corners.has(i))
+        expect spots[..i].all(other => other.distance_to(spot) > 2.0)
+      }
+
+      outlines = estate.fields.map(field => field.corners.map(i => spots[i]))
+      for i, outline in outlines {
+        others = outlines[..i]
+        expect ground_lost([outline], others).is_near(area_of(outline), 0.001)
+      }
+    }
+  }
 }

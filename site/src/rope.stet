@@ -23,6 +23,15 @@ pub spec fn reaches(anchor: Spot, knots: Int, spot: Spot) -> Bool {
   squared_gap(spot, anchor) <= (knots * knot) * (knots * knot)
 }
 
+// She has the same rope, on the same anchor, and if it's locked then it hasn't slipped.
+pub spec fn is_same_hold(before: Rope?, after: Rope?) -> Bool {
+  match before {
+    some(rope) if not rope.is_locked =>
+      after is some(later) and later.anchor == rope.anchor and not later.is_locked
+    else => after == before
+  }
+}
+
 // Where a rope of this many knots leaves a runner who makes for `wanted`.
 spec fn is_held_at(spot: Spot, wanted: Spot, anchor: Spot, knots: Int) -> Bool {
   if reaches(anchor, knots, wanted) {

@@ -2,7 +2,7 @@
 // where she ends up. Speeds are in knots a second.
 import ./land { Spot }
 import ./ring { Ring }
-import ./rope { Tether, longest }
+import ./rope { Tether, is_same_hold, longest }
 import ./vector { Vector, turn_between }
 
 const acceleration = 18.0
@@ -39,6 +39,8 @@ pub fn Runner.taut_ring(self) -> Ring? {
 
 // `grip` is 1 on ordinary mud, and less where it's wetter.
 pub fn Runner.step(edit self, steering: Steering, grip: F64, seconds: F64) {
+  claim is_same_hold(old @tether.rope, @tether.rope)
+
   @push = match steering {
     :coast | :dig_in => Vector {}
     :along(heading) => @push_along(heading.direction())

@@ -4,7 +4,7 @@ import ./flood { Estate }
 import ./grooves { Grooves }
 import ./land { Spot, knot }
 import ./ring { Ring }
-import ./rope { Knots, Tether }
+import ./rope { Knots, Rope, Tether, is_same_hold }
 import ./runner { Runner, Steering }
 import ./vector { Vector }
 
@@ -27,6 +27,12 @@ pub type Survey {
   // The post that she has been sent to hook, until she gets there.
   pub readonly errand: Size? = none,
 }
+  // The stones stay where the record has them, and there's at most one stake for each lost corner.
+  claim @estate.record.stone_count <= @posts.size <= @estate.record.landmarks.size
+  claim every i in 0..@estate.record.stone_count { @posts[i] == @estate.record.landmarks[i].spot }
+  // A rope is always on a post that's standing, and she carries none on an errand.
+  claim if @runner.tether.rope is some(rope) { @posts.has(rope.anchor) }
+  claim if @errand is some(post) { post < @posts.size and @runner.tether.rope is none }
 
 pub fn Survey.new(take estate: Estate) -> Survey {
   start = Spot { x: knot, y: land.height * knot / 2 }
@@ -43,6 +49,20 @@ pub fn Survey.hooked_post(self) -> Size? { @posts.find(try @runner.tether.rope?.
 
 // The distances that identify the next corner.
 pub fn Survey.measures(self) -> List<Measure> {
+  // She's given all of that corner's distances, each from the post that stands for its landmark.
+  claim if @estate.record.landmarks.get(@posts.size) is some(next) {
+    result.size == next.clues.size
+      and (every i, clue in next.clues {
+        result[i].post == clue.from
+          and result[i].knots == clue.knots
+          and clue.from < @posts.size
+          and identical(result[i].ring.center, @posts[clue.from].position())
+          and identical(result[i].ring.radius, F64(clue.knots))
+      })
+  } else {
+    result.is_empty()
+  }
+
   corner = @estate.record.landmarks.get(@posts.size) else return []
   corner.clues.map(clue => {
     ring = Ring { center: @posts[clue.from].position(), radius: F64(clue.knots) }
@@ -71,9 +91,19 @@ pub fn Survey.work_rope(edit self) {
 }
 
 // Does nothing if the rope has no such knot.
-pub fn Survey.lock_at(edit self, knots: Int) { @runner.tether.lock_at(Knots.of(knots) else return) }
+pub fn Survey.lock_at(edit self, knots: Int) {
+  claim if old @runner.tether.rope is some(before) and 1 <= knots <= 14 {
+    @runner.tether.rope == Rope { ..before, knots, is_locked: true }
+  } else {
+    identical(self, old self)
+  }
+
+  @runner.tether.lock_at(Knots.of(knots) else return)
+}
 
 pub fn Survey.send_to(edit self, post: Size) {
+  require post < @posts.size
+
   if @hooked_post() == post { return }
   @runner.tether.let_go()
   @errand = post
@@ -93,6 +123,8 @@ pub fn Survey.can_stake(self) -> Bool {
 
 // She drops the rope and catches hold of the stake, ready to swing from it.
 pub fn Survey.drop_stake(edit self) {
+  claim @posts == if old @can_stake() { old @posts + [old @runner.tether.spot] } else { old @posts }
+
   if not @can_stake() { return }
   @posts.push(@runner.tether.spot)
   @runner = Runner { tether: Tether(@runner.tether.spot) }
@@ -100,6 +132,8 @@ pub fn Survey.drop_stake(edit self) {
 }
 
 pub fn Survey.pull_stake(edit self) {
+  claim @posts == (old @posts)[..max(old @posts.size - 1, @estate.record.stone_count)]
+
   if @stake_count() == 0 { return }
   last = @posts.size - 1
   if @hooked_post() == last { @runner.tether.let_go() }
@@ -108,6 +142,10 @@ pub fn Survey.pull_stake(edit self) {
 }
 
 pub fn Survey.advance(edit self, steering: Steering, seconds: F64) {
+  // No skid, pool or hippo moves a post, takes her off her rope, or makes a locked one slip.
+  claim @posts == old @posts
+  claim if old @errand is none { is_same_hold(old @runner.tether.rope, @runner.tether.rope) }
+
   if steering is :along(_) | :dig_in { @errand = none }
   steps = (seconds / longest_step).ceil().to_int_clamped(1, 1000)
   for _ in 0..steps { @step(steering, seconds / F64(steps)) }
@@ -118,6 +156,11 @@ pub fn Survey.advance(edit self, steering: Steering, seconds: F64) {
 }
 
 fn Survey.step(edit self, steering: Steering, seconds: F64) {
+  claim @posts == old @posts
+  claim if old @errand is none {
+    @errand is none and is_same_hold(old @runner.tether.rope, @runner.tether.rope)
+  }
+
   (from, ring_before) = (@runner.position(), @runner.taut_ring())
   if @errand is some(post) and from.distance_to(@posts[post].position()) <= throw { @hook(post) }
   heading = @errand.map(post => Steering.toward(@posts[post].position())) else steering

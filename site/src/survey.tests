@@ -34,6 +34,16 @@ test "a second press drops no second stake, and nor does one after the last" {
   expect survey.stake_count() == 2 and survey.is_complete()
 }
 
+test "a stake is refused within a knot of a stone or another stake, and no farther" {
+  var survey = Survey(two_fields())
+  stake_at(edit survey, 8.0, 9.0)
+  x = each(2.0, 8.0)
+  stake_at(edit survey, x, 10.0)
+  expect survey.stake_count() == 1
+  stake_at(edit survey, x, 10.01)
+  expect survey.posts[4..] == [at(8.0, 9.0), at(x, 10.01)]
+}
+
 test "pulling up a stake frees her from it, and stones stay put" {
   var survey = Survey(two_fields())
   stake_at(edit survey, 8.0, 9.0)
