@@ -61,6 +61,22 @@ pub fn drawn(tab: BrowserTab, selector: Str, attribute: Str) -> Text {
   tab.attribute(css(selector), attribute) else panic("it isn't drawn")
 }
 
+// The arguments of one step of a transform, such as the one that begins "rotate(".
+pub fn numbers_after(opening: Str, transform: Str) -> List<F64> {
+  rest = transform.cut_text(opening).1 else panic("it has no such step")
+  rest.cut(')').0.split(' ').list().filter_map(number => number.to_float())
+}
+
+// Where on the map the middle of each match really shows, after every transform and style.
+pub fn seen_at(tab: BrowserTab, selector: Str) -> List<Vector> {
+  frame = tab.bounding_box(map())
+  view_box = drawn(tab, "#map", "viewBox").split(' ').list().filter_map(word => word.to_float())
+  tab.bounding_boxes(css(selector)).map(box => {
+    pixels = Vector { x: box.x + box.width / 2.0 - frame.x, y: box.y + box.height / 2.0 - frame.y }
+    Vector { x: view_box[0], y: view_box[1] } + pixels * (view_box[2] / frame.width)
+  })
+}
+
 pub fn stake_and_finish(tab: BrowserTab, stakes: [Vector]) {
   for stake in stakes {
     run_to(tab, stake.x, stake.y)

@@ -1,5 +1,5 @@
 import test_tabs { css }
-import ../playing { abu, drawn, hook, position_of, run_to, start }
+import ../playing { abu, corners_in, drawn, hook, position_of, run_to, start }
 
 test "two arcs cross on the lost corner, and a close-up shows her feet there" with test_tabs {
   set_time_limit(3m)
@@ -16,6 +16,15 @@ test "two arcs cross on the lost corner, and a close-up shows her feet there" wi
   expect tab.has_text(css(".advice"), "The arcs meet!") and tab.count(css(".closeup")) == 0
   run_to(tab, corner.x, corner.y)
   expect drawn(tab, ".closeup .feet", "cx").to_float() is some(x) and x.is_near(corner.x, 0.05)
+  expect drawn(tab, ".closeup .feet", "cy").to_float() is some(y) and y.is_near(corner.y, 0.05)
+
+  // Each distance's color is on its own arc, there and on the map.
+  for index, (post, knots) in [(3, 11.0), (2, 12.0)] {
+    arc = drawn(tab, ".groove.measure-{index}", "d")
+    expect corners_in(arc).all(point => point.distance_to(abu()[post]).is_near(knots, 0.002))
+    expect drawn(tab, ".closeup .measure-{index}", "d") == arc
+  }
+
   tab.press("enter")
   expect tab.count(css(".closeup")) == 0 and tab.count(css(".crossing")) == 0
 }

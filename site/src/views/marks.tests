@@ -1,0 +1,76 @@
+import test_tabs { BrowserTab, css }
+import ../playing { abu, corners_in, drawn, hook, numbers_after, run_to, seen_at, start, surveyor }
+
+with test_tabs
+
+// Her arms meet 25 units above her feet, in a figure that's scaled and leans.
+fn drawn_hands(tab: BrowserTab) -> Vector {
+  scale = numbers_after("scale(", drawn(tab, ".surveyor", "transform"))[0]
+  lean = numbers_after("rotate(", drawn(tab, ".surveyor .footing + g", "transform"))[0].to_radians()
+  surveyor(tab) + Vector { x: lean.sin(), y: -lean.cos() } * (25.0 * scale)
+}
+
+// Checks the rope, its shadow and its knots, and returns how far its middle hangs below its ends'.
+fn expect_rope(tab: BrowserTab, anchor: Vector, knots: Int) -> F64 {
+  [first, bend, last] = corners_in(drawn(tab, ".rope", "d")) else panic("a rope is one curve")
+  expect first.distance_to(anchor) < 0.002 and last.distance_to(drawn_hands(tab)) < 0.005
+  expect bend.x.is_near((first.x + last.x) / 2.0, 0.002)
+  expect drawn(tab, ".twist", "d") == drawn(tab, ".rope", "d")
+
+  shadow = corners_in(drawn(tab, ".rope-shadow", "d"))
+  expect shadow[0] == first and shadow[2] == surveyor(tab)
+
+  // The knots are evenly spaced along it, and the last is in her hands.
+  seen = seen_at(tab, ".rope-knot")
+  expect seen.size == knots
+  for i, knot in seen {
+    share = F64(i + 1) / F64(knots)
+    (near, far) = (first + (bend - first) * share, bend + (last - bend) * share)
+    expect knot.distance_to(near + (far - near) * share) < 0.01
+  }
+
+  (bend.y - (first.y + last.y) / 2.0) / 2.0
+}
+
+fn expect_ring(tab: BrowserTab, anchor: Vector, knots: Int) {
+  expect drawn(tab, ".reach", "r") == "{knots}"
+  expect seen_at(tab, ".reach")[0].distance_to(anchor) < 0.01
+}
+
+test "the rope runs from its stone to her hands, and the dotted ring is where it stops her" {
+  set_time_limit(3m)
+  tab = start()
+  stone = abu()[3]
+  hook(tab, 3)
+  run_to(tab, stone.x + 4.4, stone.y + 3.3)
+  _ = expect_rope(tab, stone, 6)
+  expect tab.count(css(".reach")) == 0
+
+  // It sags while it has a knot or two to spare, and is straight once she leans on it.
+  tab.click("Lock at knot 7")
+  expect expect_rope(tab, stone, 7) > 0.5
+  expect_ring(tab, stone, 7)
+  run_to(tab, stone.x + 8.0, stone.y + 6.0)
+  expect expect_rope(tab, stone, 7).abs() < 0.01
+  expect_ring(tab, stone, 7)
+  expect surveyor(tab).distance_to(stone).is_near(7.0, 0.002)
+
+  tab.click("Let go")
+  expect tab.count(css(".rope, .twist, .rope-shadow, .rope-knot, .reach")) == 0
+}
+
+test "a rope on a stake starts where she put it, and goes when it's pulled up" {
+  set_time_limit(3m)
+  tab = start()
+  run_to(tab, 15.0, 8.0)
+  stake = surveyor(tab)
+  tab.click("Drop stake")
+  tab.click("Hook")
+  tab.click("Lock at knot 3")
+  run_to(tab, 11.0, 5.0)
+  expect expect_rope(tab, stake, 3).abs() < 0.01
+  expect_ring(tab, stake, 3)
+
+  tab.press("z")
+  expect tab.count(css(".rope, .reach")) == 0
+}
