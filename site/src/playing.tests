@@ -86,3 +86,15 @@ pub fn stake_and_finish(tab: BrowserTab, stakes: [Vector]) {
   wait(1s)
   tab.click("Call farmers")
 }
+
+// Surveys Iunu so unevenly that its eight farmers lose different amounts, and feel every mood.
+pub fn upset_iunu() -> BrowserTab {
+  tab = start()
+  tab.click("Survey Iunu")
+  stakes = [
+    (18.7, 16.5), (7.1, 15.0), (2.6, 8.5), (7.7, 2.8), (17.7, 3.3),
+    (19.5, 6.5), (7.2, 9.1), (13.8, 4.5), (18.4, 9.4), (3.5, 13.5),
+  ]
+  stake_and_finish(tab, stakes.map(((x, y)) => Vector { x, y }))
+  tab
+}
