@@ -1,0 +1,62 @@
+import test_tabs { BrowserTab, css }
+import ../playing { corners_in, drawn, numbers_after, upset_iunu }
+
+// A mouth whose middle hangs below its ends smiles, and brows that dip toward the nose frown.
+data Look { smile: F64, is_open: Bool, frown: F64 }
+
+fn look_of(tab: BrowserTab, face: Str) -> Look {
+  lips = drawn(tab, "{face} .mouth", "d")
+  points = corners_in(lips)
+  ends = (points[0].y + points[points.size - 1].y) / 2.0
+  smile = if points.size == 3 { points[1].y - ends } else { 0.0 }
+
+  // One brow is the other's mirror image.
+  frown = dip_of(tab, "{face} [transform='scale(1 1)'] .line")
+  expect dip_of(tab, "{face} [transform='scale(-1 1)'] .line") == frown
+  Look { smile, is_open: lips.ends_with("Z"), frown }
+}
+
+// How far a brow's inner end is below its outer one. It's a level line that's then turned.
+fn dip_of(tab: BrowserTab, brow: Str) -> F64 {
+  (from, some(to)) = drawn(tab, brow, "d").cut_text(" H ") else panic("a brow is a level line")
+  ends = [corners_in(from)[0].x, to.to_float() else panic("it has no end")]
+  (inner, outer) = if ends[0].abs() < ends[1].abs() {
+    (ends[0], ends[1])
+  } else {
+    (ends[1], ends[0])
+  }
+
+  expect inner > 0.0
+  (inner - outer) * numbers_after("rotate(", drawn(tab, brow, "transform"))[0].to_radians().sin()
+}
+
+test "every face shows its owner's mood, on the map and on the papyrus" with test_tabs {
+  set_time_limit(4m)
+  tab = upset_iunu()
+  var looks = Map<Mood, Look>()
+  for i, line in tab.texts(css(".mood")) {
+    mood = Mood.from_name(line.cut_last(' ').1 else "") else panic("that's no mood")
+    villager = "#map > g:nth-last-of-type({9 - i}) .villager"
+    for place in [villager, "aside li:nth-child({i + 1})"] {
+      look = look_of(tab, "{place} .mood-{mood.name}")
+      expect looks.get_or_insert(mood, look) == look
+    }
+
+    expect (tab.count(css("{villager} .cheering")) == 1) == (mood == :delighted)
+    expect (tab.count(css("{villager} .shaking")) == 1) == (mood is :angry | :furious)
+  }
+
+  // The smile fades and the frown deepens with each mood, and only the extremes open their mouths.
+  faces = Mood.all.map(mood => looks.get(mood) else panic("nobody is {mood.name}"))
+  [delighted, content, grumbling, angry, furious] = faces else panic("there are five moods")
+  expect delighted.smile > content.smile > 0.0 and grumbling.smile == 0.0
+  expect 0.0 > angry.smile > furious.smile
+  expect delighted.frown < content.frown <= 0.0 < grumbling.frown < angry.frown < furious.frown
+  expect faces.map(face => face.is_open) == [true, false, false, false, true]
+}
+
+test "no two moods share a saying" {
+  sayings = Mood.all.flat_map(mood => [0, 1, 2, 3].map(farmer => saying(mood, farmer)))
+    + Mood.all.map(mood => Text(goatherd_saying(mood)))
+  expect Set.of(sayings).size == 25
+}
