@@ -25,6 +25,20 @@ test "she skids on after a key is let go, until she digs her heels in" {
   expect is_at_rest(tab) and surveyor(tab).x > 6.0 and surveyor(tab).y == 9.0
 }
 
+test "each arrow, and each of WASD, runs her its own way" {
+  set_time_limit(3m)
+  keys = each(["right", "down", "left", "up"], ["d", "s", "a", "w"])
+  tab = start()
+  for i, way in [Vector { x: 1.0 }, Vector { y: 1.0 }, Vector { x: -1.0 }, Vector { y: -1.0 }] {
+    before = surveyor(tab)
+    tab.key_down(keys[i])
+    wait(500ms)
+    tab.key_up(keys[i])
+    wait(1500ms)
+    expect (surveyor(tab) - before).direction().distance_to(way) < 0.001
+  }
+}
+
 test "an interrupted touch stops steering her" {
   tab = start()
   tab.finger_down(map(), 25.0, 9.0)

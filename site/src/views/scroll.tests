@@ -1,5 +1,6 @@
-import test_tabs { css }
-import ../playing { start }
+import test_tabs { becomes_true, css }
+import ../flood
+import ../playing { drawn, position_of, start }
 
 with test_tabs
 
@@ -14,4 +15,43 @@ test "the record shows each corner's distances in turn" {
   tab.click("Hook")
   expect tab.texts(css(".hooked span")) == ["8 knots from stake 1"]
   expect tab.has_text(css(".advice"), "lock the rope at 8 knots")
+}
+
+test "all of Iunu's distances are shown, each on the landmark that it was measured from" {
+  set_time_limit(3m)
+  record = flood.recede(:iunu, 3).record
+  corners = record.landmarks[5..]
+  expect corners.any(corner => corner.clues.size == 3)
+  names = ["Sun", "Water", "Ankh", "Eye", "Moon"].map(sign => "the {sign} stone")
+    + List.filled_by(10, i => "stake {i + 1}")
+
+  tab = start()
+  tab.click("Survey Iunu")
+  for i, stone in record.landmarks[..5] {
+    expect position_of(tab, ".post-{i}").distance_to(stone.spot.position()) < 0.001
+  }
+
+  for corner in corners {
+    expect tab.texts(css(".measures span"))
+      == corner.clues.map(clue => "{clue.knots} knots from {names[clue.from]}")
+    expect tab.count(css(".distance")) == corner.clues.size
+    for index, clue in corner.clues {
+      (post, line) = (".post-{clue.from}", ".measures .measure-{index}")
+      expect tab.texts(css("{post} .distance.measure-{index}")) == ["{clue.knots}"]
+      if clue.from < 5 {
+        expect drawn(tab, "{line} .sign", "d") == drawn(tab, "{post} .sign", "d")
+      } else {
+        expect tab.texts(css("{post} .pennant + text, {line} .pennant + text"))
+          == List.filled(2, "{clue.from - 4}")
+      }
+    }
+
+    // Anywhere will do for the stake.
+    tab.key_down("right")
+    expect becomes_true(10s, () => tab.is_enabled("Drop stake"))
+    tab.press("enter")
+    tab.key_up("right")
+  }
+
+  expect tab.is_visible("Every corner is staked")
 }
