@@ -176,6 +176,8 @@ fn Plot.squared_distances(self, origin: Spot) -> (Int, Int) {
   } by {
     // A squared distance has a part for each axis, and each is bounded by itself.
     bounds_square(@west - origin.x, spot.x - origin.x, @east - origin.x)
+
+    // The same goes for north and south.
     bounds_square(@north - origin.y, spot.y - origin.y, @south - origin.y)
   }
 

@@ -167,6 +167,7 @@ spec fn is_scaled(part: Int, whole: Int, length: Int, distance: Int) -> Bool {
     and part.abs() * distance <= whole.abs() * length < (part.abs() + 1) * distance
 }
 
+// Rounding costs her less than 10 units, which is a thousandth of a knot.
 proof fn stays_taut(x: Int, y: Int, east: Int, south: Int, length: Int, distance: Int) {
   require knot <= length < distance and (distance - 1) * (distance - 1) <= x * x + y * y
   require is_scaled(east, x, length, distance) and is_scaled(south, y, length, distance)
@@ -185,6 +186,7 @@ proof fn stays_taut(x: Int, y: Int, east: Int, south: Int, length: Int, distance
   if south.abs() > length { squares_keep_order(length - 10, south) }
 }
 
+// Nor does it move her more than 10 units to either side.
 proof fn stays_in_line(x: Int, y: Int, east: Int, south: Int, length: Int, distance: Int) {
   require 0 < length < distance
   require is_scaled(east, x, length, distance) and is_scaled(south, y, length, distance)
@@ -194,13 +196,10 @@ proof fn stays_in_line(x: Int, y: Int, east: Int, south: Int, length: Int, dista
   // All that moves her off the line is what the two divisions dropped.
   (dropped_east, dropped_south) = (x * length - east * distance, y * length - south * distance)
   aside = east * y - south * x
-  prove dropped_east.abs() <= distance and dropped_south.abs() <= distance
-  prove aside * distance == dropped_south * x - dropped_east * y
-  prove (dropped_south * x).abs() <= distance * x.abs()
+  prove aside * distance == dropped_south * x - dropped_east * y  // The exact parts cancel.
   prove (dropped_east * y).abs() <= distance * y.abs()
-  prove aside.abs() <= x.abs() + y.abs()
+  prove aside.abs() <= x.abs() + y.abs()  // Each dropped less than `distance`.
   squares_keep_order(aside, x.abs() + y.abs())
-  prove (x.abs() + y.abs()) * (x.abs() + y.abs()) <= 4 * (x * x + y * y)
 }
 
 // If both sides of a right triangle shrink by a ratio, then so does its hypotenuse.
