@@ -34,6 +34,13 @@ test "a field staked somewhere else, or along a line, is all lost" {
   expect staked_as([(2.0, 2.0), (4.0, 4.0), (6.0, 6.0), (8.0, 8.0)]) == (800, 0, :furious)
 }
 
+// The second triangle cuts the first in two, and leaves 5.76 below it and a tip of 0.07 above.
+test "ground that's lost on both sides of a staked field is added up" {
+  before = shape([(9.0, 8.0), (0.0, 0.0), (0.0, 0.0), (2.0, 0.0)])
+  after = shape([(0.0, 0.0), (11.0, 9.0), (0.0, 2.0), (0.0, 0.0)])
+  expect Complaint(overlay([before], [after])).lost == 58
+}
+
 test "each mood begins where the README says" {
   expect [9, 10, 24, 25, 59, 60, 149, 150].map(lost => Int(mood_after(lost)))
     == [0, 1, 1, 2, 2, 3, 3, 4]
@@ -52,8 +59,9 @@ test "the loss agrees with counting grains of barley" (
   set_time_limit(120s)
   (before, after) = (quadrilateral(first), quadrilateral(second))
 
-  // The golden ratio scatters them evenly, at a hundred to the square knot.
-  grains = 14_400
+  // The golden ratio scatters them evenly, at 400 to the square knot. They lie in rows, so with
+  // fewer, an edge that runs along a row can put the count out by more than the 0.3 that's allowed.
+  grains = 57_600
   var lost = 0
   for i in 0..grains {
     grain = Vector {
@@ -64,7 +72,7 @@ test "the loss agrees with counting grains of barley" (
     if covers(before.corners, grain) and not covers(after.corners, grain) { lost += 1 }
   }
 
-  expect (Complaint(overlay([before], [after])).lost * 10 - lost).abs() <= 30
+  expect (Complaint(overlay([before], [after])).lost * 40 - lost).abs() <= 120
 }
 
 // On so small a grid, corners often coincide and edges often run along each other.
