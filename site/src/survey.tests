@@ -66,6 +66,17 @@ test "the clock runs from her first move to her last stake" {
   expect survey.seconds == 3.0
 }
 
+test "a stake that's dropped only to be pulled up again buys no time" {
+  var survey = Survey(two_fields())
+  survey.advance(:along(Vector { x: 1.0 }), 1.0)
+  stake_at(edit survey, 8.0, 9.0)
+  stake_at(edit survey, 20.0, 9.0)
+  survey.advance(:toward(Vector { x: 14.0, y: 9.0 }), 9.0)
+  survey.pull_stake()
+  survey.drop_stake()
+  expect survey.is_complete() and survey.seconds == 10.0
+}
+
 type Move = run(Spot) | work_rope | lock(Knots) | fetch(u8) | stake | pull
 
 test "whatever she does, her rope is on a post and her grooves are whole knots" (

@@ -1,4 +1,4 @@
-import test_tabs { css, wait }
+import test_tabs { becomes_true, css, wait }
 import ../playing { abu, corners_in, drawn, is_at_rest, map, position_of, run_to, start, surveyor }
 import ../vector { Vector }
 
@@ -81,4 +81,19 @@ test "Waset has two pools, and a hippo that sets off when she does" {
   tab.key_down("up")
   wait(5s)
   expect position_of(tab, ".hippo").distance_to(Vector { x: 21.87, y: 13.87 }) < 0.15
+}
+
+test "the hippo walks on once every corner is staked" {
+  tab = start()
+  tab.click("Survey Waset")
+  tab.key_down("right")
+  for _ in 0..5 {
+    expect becomes_true(5s, () => tab.is_enabled("Drop stake"))
+    tab.press("enter")
+  }
+
+  expect tab.is_visible("Every corner is staked")
+  before = position_of(tab, ".hippo")
+  wait(2s)
+  expect position_of(tab, ".hippo").distance_to(before) > 1.0
 }
