@@ -79,22 +79,38 @@ test "a stake that's dropped only to be pulled up again buys no time" {
 
 type Move = run(Spot) | work_rope | lock(Knots) | fetch(u8) | stake | pull
 
+// A run takes a second, and the rest take no time.
+fn make(edit survey: Survey, move: Move) {
+  match move {
+    :run(spot) => survey.advance(:toward(spot.position()), 1.0)
+    :work_rope => survey.work_rope()
+    :lock(knots) => survey.lock_at(knots)
+    :fetch(post) => survey.send_to(Int(post) % survey.posts.size)
+    :stake => survey.drop_stake()
+    :pull => survey.pull_stake()
+  }
+}
+
 test "whatever she does, her rope is on a post and her grooves are whole knots" (
   moves: List<Move>,
 ) {
   var survey = Survey(two_fields())
   for move in moves {
-    match move {
-      :run(spot) => survey.advance(:toward(spot.position()), 1.0)
-      :work_rope => survey.work_rope()
-      :lock(knots) => survey.lock_at(knots)
-      :fetch(post) => survey.send_to(Int(post) % survey.posts.size)
-      :stake => survey.drop_stake()
-      :pull => survey.pull_stake()
-    }
-
+    make(edit survey, move)
     expect (survey.runner.tether.rope is none) == (survey.hooked_post() is none)
     expect survey.grooves.all.all(groove => groove.ring.radius == groove.ring.radius.round())
     expect survey.runner.speed() < 20.0
+  }
+}
+
+test "whatever she does, the clock has every second before her last stake" (moves: List<Move>) {
+  var survey = Survey(two_fields()), passed = 1.0, at_last_stake = 0.0
+  survey.advance(:along(Vector { x: 1.0 }), 1.0)
+  for move in moves {
+    stakes = survey.stake_count()
+    make(edit survey, move)
+    if move is :run(_) { passed += 1.0 }
+    if survey.stake_count() > stakes { at_last_stake = passed }
+    expect survey.seconds == if survey.is_complete() { at_last_stake } else { passed }
   }
 }
