@@ -22,6 +22,10 @@ pub type Survey {
   pub readonly runner: Runner,
   pub readonly posts: List<Spot>,
   pub readonly grooves: Grooves = Grooves {},
+
+  // The seconds since her first move, and those that count against her. The two differ only by the
+  // wait since her last stake, which is forgiven unless she pulls that up.
+  pub readonly elapsed: F64 = 0.0,
   pub readonly seconds: F64 = 0.0,
 
   // The post that she has been sent to hook, until she gets there.
@@ -33,6 +37,8 @@ pub type Survey {
   // A rope is always on a post that's standing, and she carries none on an errand.
   claim if @runner.tether.rope is some(rope) { @posts.has(rope.anchor) }
   claim if @errand is some(post) { post < @posts.size and @runner.tether.rope is none }
+  // While there's a corner to stake, the clock has every second since her first move.
+  claim if @posts.size < @estate.record.landmarks.size { identical(@seconds, @elapsed) }
 
 pub fn Survey.new(take estate: Estate) -> Survey {
   start = Spot { x: knot, y: land.height * knot / 2 }
@@ -139,6 +145,7 @@ pub fn Survey.pull_stake(edit self) {
   if @hooked_post() == last { @runner.tether.let_go() }
   if @errand == last { @errand = none }
   @posts.truncate(last)
+  @seconds = @elapsed
 }
 
 pub fn Survey.advance(edit self, steering: Steering, seconds: F64) {
@@ -146,17 +153,21 @@ pub fn Survey.advance(edit self, steering: Steering, seconds: F64) {
   claim @posts == old @posts
   claim if old @errand is none { is_same_hold(old @runner.tether.rope, @runner.tether.rope) }
 
+  // Once she has begun, nothing stops time.
+  claim if old @elapsed > 0.0 { identical(@elapsed, old @elapsed + seconds) }
+
   if steering is :along(_) | :dig_in { @errand = none }
   steps = (seconds / longest_step).ceil().to_int_clamped(1, 1000)
   for _ in 0..steps { @step(steering, seconds / F64(steps)) }
 
-  // The clock waits for her first move, and stops at her last stake.
-  has_begun = @seconds > 0.0 or steering != :coast or @errand is not none
-  if has_begun and not @is_complete() { @seconds += seconds }
+  has_begun = @elapsed > 0.0 or steering != :coast or @errand is not none
+  if not has_begun { return }
+  if not @is_complete() { @seconds += seconds }
+  @elapsed += seconds
 }
 
 fn Survey.step(edit self, steering: Steering, seconds: F64) {
-  claim @posts == old @posts
+  claim @posts == old @posts and identical(@elapsed, old @elapsed)
   claim if old @errand is none {
     @errand is none and is_same_hold(old @runner.tether.rope, @runner.tether.rope)
   }
@@ -164,7 +175,7 @@ fn Survey.step(edit self, steering: Steering, seconds: F64) {
   (from, ring_before) = (@runner.position(), @runner.taut_ring())
   if @errand is some(post) and from.distance_to(@posts[post].position()) <= throw { @hook(post) }
   heading = @errand.map(post => Steering.toward(@posts[post].position())) else steering
-  @runner.velocity = @estate.hazards.bounce(from, @runner.velocity, @seconds)
+  @runner.velocity = @estate.hazards.bounce(from, @runner.velocity, @elapsed)
   @runner.step(heading, @estate.hazards.grip_at(from), seconds)
   if @runner.taut_ring() is some(ring) and ring_before == ring and from != @runner.position() {
     @grooves.carve(ring, from, @runner.position())

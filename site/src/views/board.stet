@@ -36,7 +36,7 @@ pub view Board() {
         if game.survey.runner.ring() is some(ring) { <Reach ring={ring}/> }
         <Wake pose={game.pose}/>
         <Grooves survey={game.survey}/>
-        <Hippos hazards={game.survey.estate.hazards} seconds={game.survey.seconds}/>
+        <Hippos hazards={game.survey.estate.hazards} seconds={game.survey.elapsed}/>
         <Posts/>
         <RopeRunner/>
       }
