@@ -1,4 +1,4 @@
-import test_tabs { BrowserTab, becomes_true, css, open_tab, wait }
+import test_tabs { BrowserTab, becomes_true, css, open_tab, role, wait }
 import ./playing { abu, hook, is_at_rest, map, position_of, stake_and_finish, start }
 import ./vector { Vector }
 
@@ -79,6 +79,16 @@ test "the sun waits for her first move, and a survey after dark still counts" {
   stake_and_finish(tab, abu()[4..])
   expect tab.name_of(css("aside .scarabs")) == "3 of 3 scarabs"
   expect tab.has_text(css(".time"), "Beat 1:15 for the sun.")
+}
+
+test "going back through the buttons with Shift and Tab doesn't start the sun" {
+  tab = start()
+  tab.key_down("shift")
+  wait(300ms)
+  tab.press("tab")
+  tab.key_up("shift")
+  wait(5s)
+  expect tab.texts(role(:timer)) == ["1:15 to sunset"]
 }
 
 test "leaving a survey half done asks first" {
