@@ -77,12 +77,14 @@ test "a stake that's dropped only to be pulled up again buys no time" {
   expect survey.is_complete() and survey.seconds == 10.0
 }
 
-type Move = run(Spot) | work_rope | lock(Knots) | fetch(u8) | stake | pull
+type Move = run(Spot) | rest | brake | work_rope | lock(Knots) | fetch(u8) | stake | pull
 
-// A run takes a second, and the rest take no time.
+// The first three take a second each, and the others take no time.
 fn make(edit survey: Survey, move: Move) {
   match move {
     :run(spot) => survey.advance(:toward(spot.position()), 1.0)
+    :rest => survey.advance(:coast, 1.0)
+    :brake => survey.advance(:dig_in, 1.0)
     :work_rope => survey.work_rope()
     :lock(knots) => survey.lock_at(knots)
     :fetch(post) => survey.send_to(Int(post) % survey.posts.size)
@@ -109,8 +111,20 @@ test "whatever she does, the clock has every second before her last stake" (move
   for move in moves {
     stakes = survey.stake_count()
     make(edit survey, move)
-    if move is :run(_) { passed += 1.0 }
+    if move is :run(_) | :rest | :brake { passed += 1.0 }
     if survey.stake_count() > stakes { at_last_stake = passed }
     expect survey.seconds == if survey.is_complete() { at_last_stake } else { passed }
+  }
+}
+
+test "whatever she does, the clock starts when she first moves" (moves: List<Move>) {
+  var survey = Survey(two_fields()), has_moved = false
+  for move in moves {
+    make(edit survey, move)
+    if move is :run(_) | :rest | :brake and survey.runner.tether.spot != at(1.0, 9.0) {
+      has_moved = true
+    }
+
+    expect (survey.seconds > 0.0) == has_moved
   }
 }
