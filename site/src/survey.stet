@@ -8,6 +8,8 @@ import ./rope { Knots, Rope, Tether, is_same_hold }
 import ./runner { Runner, Steering }
 import ./vector { Vector }
 
+const start = Spot { x: knot, y: land.height * knot / 2 }
+
 // How far she can throw the rope's loop, in knots.
 const throw = 2.5
 
@@ -41,7 +43,6 @@ pub type Survey {
   claim if @posts.size < @estate.record.landmarks.size { identical(@seconds, @elapsed) }
 
 pub fn Survey.new(take estate: Estate) -> Survey {
-  start = Spot { x: knot, y: land.height * knot / 2 }
   Survey {
     posts: estate.record.landmarks[..estate.record.stone_count].map(stone => stone.spot),
     estate: Frozen.of(estate),
@@ -160,7 +161,7 @@ pub fn Survey.advance(edit self, steering: Steering, seconds: F64) {
   steps = (seconds / longest_step).ceil().to_int_clamped(1, 1000)
   for _ in 0..steps { @step(steering, seconds / F64(steps)) }
 
-  has_begun = @elapsed > 0.0 or steering != :coast or @errand is not none
+  has_begun = @elapsed > 0.0 or @runner.tether.spot != start
   if not has_begun { return }
   if not @is_complete() { @seconds += seconds }
   @elapsed += seconds
