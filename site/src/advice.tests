@@ -1,4 +1,7 @@
+import ./flood { Estate }
+import ./hazards { Hazards }
 import ./helpers { two_fields }
+import ./village { Village }
 
 fn run_to(edit survey: Survey, x: F64, y: F64) { survey.advance(:toward(Vector { x, y }), 6.0) }
 
@@ -32,3 +35,43 @@ test "he notices when a bad stake has spoiled the next corner" {
   survey.drop_stake()
   expect advise(survey) == :pull_stake
 }
+
+// Swings seven knots to either side of the corner, or as far as the land allows.
+fn swing_past(edit survey: Survey, corner: Vector) {
+  ring = survey.runner.ring() else panic("her rope isn't locked")
+  for knots in [0.0, -7.0, 0.0, 7.0] {
+    bearing = (corner - ring.center).angle() + knots / ring.radius
+    survey.advance(:toward(ring.point_at(bearing)), 3.0)
+  }
+}
+
+// Does just as he says, and does it well, which has to get every corner staked.
+fn obey_scribe(village: Village, seed: Int) {
+  var survey = Survey(Estate { ..flood.recede(village, seed), hazards: Hazards {} })
+  for _ in 0..100 {
+    corner = (survey.estate.record.landmarks.get(survey.posts.size) else break).spot.position()
+    advice = advise(survey)
+    expect advice is not :pull_stake | :call_farmers
+    match advice {
+      :hook(measure) => hook(edit survey, measure.post)
+      :lock(measure) => survey.lock_at(measure.knots)
+      :stake => {
+        if survey.runner.ring() is not none { survey.work_rope() }
+        run_to(edit survey, corner.x, corner.y)
+        survey.drop_stake()
+      }
+      :carve_further => for measure in copy survey.measures() {
+        hook(edit survey, measure.post)
+        survey.lock_at(measure.knots)
+        swing_past(edit survey, corner)
+      }
+      else => swing_past(edit survey, corner)
+    }
+
+    if advice != :stake { expect advise(survey) != advice }
+  }
+
+  expect advise(survey) == :call_farmers
+}
+
+test "he's content with a short arc where the land has no room for more" { obey_scribe(:iunu, 1) }
