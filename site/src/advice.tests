@@ -75,3 +75,8 @@ fn obey_scribe(village: Village, seed: Int) {
 }
 
 test "he's content with a short arc where the land has no room for more" { obey_scribe(:iunu, 1) }
+
+test "whoever does as he says gets every corner staked" (village: Village, seed: u32) {
+  set_time_limit(240s)
+  obey_scribe(village, seed)
+}
