@@ -8,6 +8,9 @@ import ./vector { Vector }
 // An arc of this many knots is worth leaving for the next.
 const good_arc = 6.0
 
+// He paces out the room for an arc in steps of this many knots.
+const pace = 0.25
+
 // A ring that passes this near a crossing agrees with it.
 const agreement = 0.75
 
@@ -28,7 +31,9 @@ pub fn advise(survey: Survey) -> Advice {
   if rings.all(ring => survey.grooves.pass(ring, corner)) { return :stake }
 
   measures = survey.measures()
-  undone = measures.filter(measure => survey.grooves.length_on(measure.ring) < good_arc)
+  undone = measures.filter(
+    measure => survey.grooves.length_on(measure.ring) < arc_wanted(measure.ring, corner)
+  )
   choices = if undone.is_empty() { measures } else { undone }
   if choices.first_where(measure => measure.post == survey.hooked_post()) is some(hooked) {
     if survey.runner.ring() != hooked.ring { return :lock(hooked) }
@@ -36,6 +41,21 @@ pub fn advise(survey: Survey) -> Advice {
   }
 
   undone.first().map(measure => Advice.hook(measure)) else :carve_further
+}
+
+// A long ring may only clip a corner of the land, and then most of that stretch will do.
+fn arc_wanted(ring: Ring, corner: Vector) -> F64 {
+  bearing = (corner - ring.center).angle()
+  var room = 0.0
+  for way in [-pace, pace] {
+    var knots = way
+    while knots.abs() < 2.0 * good_arc and land.has(ring.point_at(bearing + knots / ring.radius)) {
+      knots += way
+      room += pace
+    }
+  }
+
+  min(good_arc, 0.75 * room)
 }
 
 // Of the places on the land where two rings cross, the one that's nearest to all of them.
