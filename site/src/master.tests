@@ -1,4 +1,5 @@
 import ./flood
+import ./helpers { two_fields }
 import ./verdict { Verdict }
 import ./village { Village }
 
@@ -13,4 +14,26 @@ test "she doesn't come to rest a hair short of where she's carving to" {
   set_time_limit(120s)
   (village, seed) = each((Village.abu, 656), (Village.abu, 1368), (Village.nekhen, 1544180030))
   expect survey_for(flood.recede(village, seed), 120.0).is_complete()
+}
+
+// In hundred-thousandths of a knot.
+type Gap = Int where -1000 <= it <= 1000
+
+test "from rest, she carves through a point however near it is" (bearing: u8, gap: Gap) {
+  var survey = Survey(two_fields())
+  measure = survey.measures()[2]
+  ring = measure.ring
+
+  // She comes to rest on the ring before she locks the rope, so nothing has been carved.
+  survey.work_rope()
+  survey.advance(:toward(ring.point_at(F64(bearing) / 128.0 - 1.0)), 6.0)
+  survey.lock_at(measure.knots)
+  angle = (survey.runner.position() - ring.center).angle()
+  point = ring.point_at(angle + F64(gap) / 100_000.0 / ring.radius)
+  for _ in 0..50 {
+    steering = carve_to(edit survey, measure, point)
+    survey.advance(steering, 0.04)
+  }
+
+  expect survey.grooves.pass(ring, point)
 }
