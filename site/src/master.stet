@@ -5,7 +5,7 @@ import ./flood { Estate }
 import ./land
 import ./runner { Steering }
 import ./survey { Measure, Survey }
-import ./vector { Vector }
+import ./vector { Vector, turn_between }
 
 // Her survey after this many seconds, or when she finishes if that's sooner.
 pub fn survey_for(take estate: Estate, seconds: F64) -> Survey {
@@ -44,6 +44,9 @@ fn carve_to(edit survey: Survey, measure: Measure, point: Vector) -> Steering {
   survey.send_to(measure.post)
   if survey.runner.tether.rope?.knots == measure.knots { survey.lock_at(measure.knots) }
 
-  // She aims a little past the point, so that she's sure to carve through it.
-  :toward(point + (point - survey.runner.position()).direction() * 0.5)
+  // She aims a little farther round the ring, so that she's sure to carve through the point.
+  ring = measure.ring
+  bearing = (point - ring.center).angle()
+  is_clockwise = turn_between((survey.runner.position() - ring.center).angle(), bearing) > 0.0
+  :toward(ring.point_at(bearing + (if is_clockwise { 0.5 } else { -0.5 }) / ring.radius))
 }
