@@ -77,6 +77,26 @@ test "a stake that's dropped only to be pulled up again buys no time" {
   expect survey.is_complete() and survey.seconds == 10.0
 }
 
+// Hauls in and pays out while she runs in circles, which leaves a scratch at nearly every knot.
+fn scribble(edit survey: Survey, post: Size) {
+  survey.send_to(post)
+  survey.advance(:coast, 4.0)
+  for turn in 0..300 {
+    survey.lock_at(1 + (turn % 16 - 8).abs())
+    survey.advance(:along(Vector.at_angle(F64(turn) * 0.13)), 0.3)
+  }
+}
+
+test "an arc that she needs outlasts any number of scratches" {
+  var survey = Survey(two_fields())
+  survey.work_rope()
+  survey.lock_at(6)
+  for y in [4.0, 14.0] { survey.advance(:toward(Vector { x: 9.0, y }), 4.0) }
+  for post in 0..3 { scribble(edit survey, post) }
+  expect survey.grooves.pass(survey.rings()[2], at(8.0, 9.0).position())
+  expect survey.grooves.all.size == 80
+}
+
 type Move = run(Spot) | rest | brake | work_rope | lock(Knots) | fetch(u8) | stake | pull
 
 // The first three take a second each, and the others take no time.
