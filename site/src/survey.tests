@@ -148,3 +148,21 @@ test "whatever she does, the clock starts when she first moves" (moves: List<Mov
     expect (survey.seconds > 0.0) == has_moved
   }
 }
+
+test "whatever she does in crowded mud, this corner's arcs only grow" (moves: List<Move>) {
+  var survey = Survey(two_fields())
+  scratches = List.filled_by(77, i => Ring { center: Vector { x: F64(i) }, radius: 1.0 })
+  for ring in survey.rings() + scratches {
+    survey.grooves.carve(ring, ring.point_at(0.5), ring.point_at(1.0))
+  }
+
+  for move in moves {
+    (rings, before) = (survey.rings(), copy survey.grooves)
+    make(edit survey, move)
+    for ring in rings {
+      expect survey.grooves.length_on(ring) > before.length_on(ring) - 1e-9
+    }
+
+    expect survey.grooves.all.size <= 80
+  }
+}
