@@ -4,7 +4,6 @@ import ./land
 import ./ring { Ring }
 import ./vector { Vector, turn_between }
 
-// Beyond this many, the oldest silts up.
 const max_grooves = 80
 
 // An arc that goes clockwise from the angle `start`, through `sweep` radians.
@@ -25,7 +24,13 @@ pub fn Grooves.carve(edit self, ring: Ring, from: Vector, to: Vector) {
   }
 
   @all.push(fresh)
-  if @all.size > max_grooves { _ = @all.remove(0) }
+}
+
+// If the mud is crowded, this fills in the oldest grooves that aren't on a ring that she needs.
+pub fn Grooves.silt_up(edit self, needed: [Ring]) {
+  while @all.size > max_grooves {
+    _ = @all.remove(@all.find_where(groove => not needed.has(groove.ring)) else return)
+  }
 }
 
 // How many knots of a ring have been carved.

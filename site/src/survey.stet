@@ -180,5 +180,6 @@ fn Survey.step(edit self, steering: Steering, seconds: F64) {
   @runner.step(heading, @estate.hazards.grip_at(from), seconds)
   if @runner.taut_ring() is some(ring) and ring_before == ring and from != @runner.position() {
     @grooves.carve(ring, from, @runner.position())
+    @grooves.silt_up(@rings())
   }
 }
