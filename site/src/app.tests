@@ -1,5 +1,5 @@
 import test_tabs { BrowserTab, becomes_true, css, open_tab, role, wait }
-import ./playing { abu, hook, is_at_rest, map, position_of, stake_and_finish, start }
+import ./playing { abu, hook, is_at_rest, map, position_of, run_to, stake_and_finish, start }
 import ./vector { Vector }
 
 with test_tabs
@@ -100,6 +100,27 @@ test "leaving a survey half done asks first" {
   tab.click("Survey Iunu")
   tab.click("Leave")
   expect tab.is_visible("Corner 1 of 10")
+}
+
+fn carve_an_arc(tab: BrowserTab) {
+  hook(tab, 3)
+  tab.click("Lock at knot 11")
+  run_to(tab, 12.0, 17.0)
+}
+
+test "a slip onto a village's button doesn't wipe the first corner's arcs" {
+  set_time_limit(3m)
+  tab = start()
+  carve_an_arc(tab)
+  tab.click("Survey Abu")
+  expect tab.count(css(".groove")) == 1
+}
+
+test "the browser asks before a reload loses her stakes" {
+  tab = start()
+  tab.click("Drop stake")
+  tab.reload()
+  expect tab.browser_messages() == ["Leave site?"]
 }
 
 test "another flood brings other fields, even if the score couldn't be saved" {
