@@ -123,6 +123,26 @@ test "the browser asks before a reload loses her stakes" {
   expect tab.browser_messages() == ["Leave site?"]
 }
 
+type Stage = demonstration | untouched | carved | staked | all_staked | judged
+type Exit = village | reload
+
+test "each way of leaving asks first, just if there's work to lose" {
+  set_time_limit(3m)
+  (stage, exit) = (each(Stage.all), each(Exit.all))
+  tab = if stage == :demonstration { open_tab("/") } else { start() }
+  match stage {
+    :demonstration | :untouched => {}
+    :carved => carve_an_arc(tab)
+    :staked => tab.click("Drop stake")
+    :all_staked | :judged => botch(tab)
+  }
+
+  if stage == :judged { tab.click("Call farmers") }
+  if exit == :village { tab.click("Survey Iunu") } else { tab.reload() }
+  questions = tab.count(role(:dialog)) + tab.browser_messages().size
+  expect questions == if stage is :carved | :staked | :all_staked { 1 } else { 0 }
+}
+
 test "another flood brings other fields, even if the score couldn't be saved" {
   set_time_limit(3m)
   tab = start()
