@@ -1,4 +1,5 @@
 // The game that's being played, and the loop that moves it on.
+import router
 import storage
 import widgets/dialog
 import ./flood
@@ -9,6 +10,8 @@ import ./steering
 import ./survey { Survey }
 import ./verdict { Verdict }
 import ./village { Village }
+
+const leaving_question = "Leave this survey unfinished?"
 
 pub type Phase = watching | surveying | judged(Verdict, Score)
 
@@ -35,6 +38,10 @@ live estate = @survey.estate
 live posts = @survey.posts
 live is_complete = @survey.is_complete()
 
+// A survey isn't saved, so each way of leaving one asks first if this is true.
+live has_work = @phase == :surveying
+  and (@survey.stake_count() > 0 or not @survey.grooves.all.is_empty())
+
 // The page opens with the master in mid-swing, on other fields than the player will get.
 fn opening_scene() -> Survey { master.survey_for(flood.recede(:abu, 144), 9.0) }
 
@@ -43,14 +50,20 @@ pub fn take_the_rope() { start(@progress.next_village()) }
 pub action travel(to: Village) {
   skip if running
 
-  if @phase == :surveying and @survey.stake_count() > 0 {
+  if @has_work {
     steering.release_all()
-    if not await dialog.confirm("Leave this survey unfinished?", accept: "Leave", decline: "Stay") {
+    if not await dialog.confirm(leaving_question, accept: "Leave", decline: "Stay") {
       return Window.focus("map")
     }
   }
 
   start(to)
+}
+
+task guard_work {
+  run while @has_work
+
+  await router.ask_before_leaving(leaving_question)
 }
 
 // Once a verdict has given a village's corners away, each visit brings a new flood.
