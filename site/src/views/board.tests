@@ -48,6 +48,16 @@ test "an interrupted touch stops steering her" {
   expect is_at_rest(tab) and surveyor(tab).x < 8.0
 }
 
+test "a finger goes on steering after another has brushed the map" {
+  tab = start()
+  tab.finger_down(map(), 5.0, 12.0)
+  tab.finger_down(map(), 20.0, 12.0, finger: 2)
+  tab.finger_up(finger: 2)
+  tab.finger_move(map(), 10.0, 10.0)
+  wait(5s)
+  expect surveyor(tab).distance_to(Vector { x: 10.0, y: 10.0 }) < 0.05
+}
+
 test "a press on the mud, or a key, calls her back from running to a stone" {
   set_time_limit(3m)
   tab = start()
