@@ -58,6 +58,30 @@ test "a finger goes on steering after another has brushed the map" {
   expect surveyor(tab).distance_to(Vector { x: 10.0, y: 10.0 }) < 0.05
 }
 
+test "she follows the latest finger that's still down, in whatever order they lift" {
+  set_time_limit(3m)
+  lifts = each([1, 2, 3], [3, 2, 1], [2, 3, 1], [3, 1, 2])
+  tab = start()
+  var down: List<Int> = [1, 2, 3]
+  for finger in down {
+    tab.finger_down(map(), 5.0 * F64(finger), 16.0, finger: finger)
+  }
+
+  for i, lifted in lifts {
+    // The oldest moves last, which mustn't make it the one that she follows.
+    y = 13.0 - F64(i)
+    for finger in reverse down { tab.finger_move(map(), 5.0 * F64(finger), y, finger: finger) }
+    wait(4s)
+    expect surveyor(tab).distance_to(Vector { x: 5.0 * F64(down[down.size - 1]), y }) < 0.1
+    tab.finger_up(finger: lifted)
+    down.retain(finger => finger != lifted)
+  }
+
+  stopped = surveyor(tab)
+  wait(1s)
+  expect surveyor(tab).distance_to(stopped) < 0.1
+}
+
 test "a press on the mud, or a key, calls her back from running to a stone" {
   set_time_limit(3m)
   tab = start()
