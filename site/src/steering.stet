@@ -1,4 +1,4 @@
-// The keys and the pointer that are being held down.
+// The keys and the pointers that are being held down.
 import ./runner { Steering }
 import ./vector { Vector }
 
@@ -11,10 +11,14 @@ table direction_of(code: Str) -> Vector? {
   else                   => none
 }
 
-var held_keys = Set<Text>()
-pub var pointer: Vector? = none
+// A finger, a pen or the mouse, which is being held on the map.
+data Press { id: Int, target: Vector }
 
-pub live wanted = steering_of(@held_keys, @pointer)
+var held_keys = Set<Text>()
+var presses = List<Press>()
+
+pub live is_pressed = not @presses.is_empty()
+pub live wanted = steering_of(@held_keys, @presses.last()?.target)
 
 fn steering_of(keys: Set<Text>, target: Vector?) -> Steering {
   if keys.has("ShiftLeft") or keys.has("ShiftRight") { return :dig_in }
@@ -31,11 +35,21 @@ pub fn hold_key(event: KeyEvent) {
 
 pub fn release_key(event: KeyEvent) { @held_keys.swap_remove(event.code) }
 
-pub fn point_to(target: Vector?) { @pointer = target }
+// She follows the latest press, and when that lifts, the one before it.
+pub fn press(id: Int, target: Vector) {
+  lift(id)
+  @presses.push(Press { id, target })
+}
+
+pub fn drag(id: Int, target: Vector) {
+  if @presses.find_where(held => held.id == id) is some(i) { @presses[i].target = target }
+}
+
+pub fn lift(id: Int) { @presses.retain(held => held.id != id) }
 
 pub fn release_all() {
   @held_keys = Set<Text>()
-  @pointer = none
+  @presses = []
 }
 
 // A key that's let go in another window is never reported.

@@ -21,9 +21,9 @@ pub view Board() {
       aria-label="The flooded fields"
       tabindex="0"
       on.pointerdown={press(event)}
-      on.pointermove={if steering.pointer is not none { steering.point_to(pointed_at(event)) }}
-      on.pointerup={steering.point_to(none)}
-      on.pointercancel={steering.point_to(none)}
+      on.pointermove={steering.drag(event.id, pointed_at(event))}
+      on.pointerup={steering.lift(event.id)}
+      on.pointercancel={steering.lift(event.id)}
     >
       if game.shown_verdict is some(verdict) {
         <Grooves survey={game.survey}/>
@@ -48,7 +48,7 @@ pub view Board() {
 fn press(event: PointerEvent) {
   if event.button != 0 { return }
   if event.target_is_self { game.cancel_errand() }
-  steering.point_to(pointed_at(event))
+  steering.press(event.id, pointed_at(event))
 }
 
 view Posts() {

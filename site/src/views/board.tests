@@ -82,6 +82,20 @@ test "she follows the latest finger that's still down, in whatever order they li
   expect surveyor(tab).distance_to(stopped) < 0.1
 }
 
+test "a finger stops steering when it lifts off the map, even if its stake has gone" {
+  set_time_limit(3m)
+  tab = start()
+  run_to(tab, 9.0, 8.0)
+  tab.click("Drop stake")
+  tab.finger_down(map(), 20.0, 12.0)
+  tab.finger_down(map(), 9.0, 7.5, finger: 2)
+  tab.press("z")
+  tab.finger_move(map(), 9.0, 20.5, finger: 2)
+  tab.finger_up(finger: 2)
+  wait(5s)
+  expect surveyor(tab).distance_to(Vector { x: 20.0, y: 12.0 }) < 0.05
+}
+
 test "a press on the mud, or a key, calls her back from running to a stone" {
   set_time_limit(3m)
   tab = start()

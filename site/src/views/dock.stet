@@ -71,7 +71,7 @@ view Control(children: view(), on.use, ...button) {
   <button
     type="button"
     on.mousedown={event.prevent_default()}
-    on.pointerdown={if event.touch and steering.pointer is not none { on.use() }}
+    on.pointerdown={if event.touch and steering.is_pressed { on.use() }}
     on.click={on.use()}
     ...
   >
