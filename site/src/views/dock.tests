@@ -72,6 +72,26 @@ test "a second finger works the rope once, while the first steers" {
   expect tab.is_enabled("Let go")
 }
 
+test "a tap locks the rope, and no more, while the mouse steers" {
+  set_time_limit(3m)
+  tab = start()
+  hook(tab, 3)
+  tab.point_at(map(), 10.0, 12.0)
+  tab.pointer_down()
+  tab.tap("Lock")
+  expect tab.name_of(css(".work")) == "Let go"
+}
+
+test "a tap counts even if the other thumb lands on the map before it's over" {
+  set_time_limit(3m)
+  tab = start()
+  hook(tab, 3)
+  tab.finger_down("Lock", 20.0, 20.0)
+  tab.finger_down(map(), 10.0, 12.0, finger: 2)
+  tab.finger_up()
+  expect tab.name_of(css(".work")) == "Let go"
+}
+
 test "a stake goes in once at her feet, and can be pulled up" {
   tab = start()
   tab.press("enter")
