@@ -92,6 +92,48 @@ test "a tap counts even if the other thumb lands on the map before it's over" {
   expect tab.name_of(css(".work")) == "Let go"
 }
 
+// What the other hand does while a finger presses a control.
+type OtherHand = nothing | holds_mouse | holds_map | leaves_map | lands_on_map | rests_on_title
+
+test "a finger works a control just once, whatever the other hand does" {
+  set_time_limit(3m)
+  other = each(OtherHand.all)
+  tab = start()
+  tab.press("enter")
+  tab.press("space")
+  match other {
+    :holds_mouse => {
+      tab.point_at(map(), 3.0, 12.0)
+      tab.pointer_down()
+    }
+    :holds_map | :leaves_map => tab.finger_down(map(), 3.0, 12.0, finger: 2)
+    :rests_on_title => tab.finger_down(css("h1"), 5.0, 5.0, finger: 2)
+    :nothing | :lands_on_map => {}
+  }
+
+  tab.finger_down("Lock", 20.0, 20.0)
+  if other == :leaves_map { tab.finger_up(finger: 2) }
+  if other == :lands_on_map { tab.finger_down(map(), 3.0, 12.0, finger: 2) }
+  tab.finger_up()
+  wait(500ms)
+  expect tab.name_of(css(".work")) == "Let go"
+
+  // The mouse still works it afterward.
+  if other == :holds_mouse { tab.pointer_up() }
+  tab.click("Let go")
+  expect tab.name_of(css(".work")) == "Hook"
+}
+
+test "a finger that slides off a control, or scrolls the page from it, doesn't work it" {
+  tab = start()
+  tab.resize(360, 640)
+  (x, y) = each((20.0, -200.0), (-100.0, 20.0))
+  tab.finger_down("Drop stake", 20.0, 20.0)
+  tab.finger_move("Drop stake", x, y)
+  tab.finger_up()
+  expect tab.count(css(".post")) == 4
+}
+
 test "a stake goes in once at her feet, and can be pulled up" {
   tab = start()
   tab.press("enter")
