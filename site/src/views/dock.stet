@@ -66,15 +66,37 @@ view Gauge() {
 }
 
 // A button that leaves the focus alone, so that Space and Enter go on working the rope. A browser
-// sends no click for a second finger, so while one is steering, this answers the touch itself.
+// sends no click while two fingers are down, so this answers every touch itself, and stops the
+// click. It answers at once while she's being steered, and otherwise when the finger lifts, since
+// that may be about to scroll.
 view Control(children: view(), on.use, ...button) {
+  var waiting_finger: Int? = none
+
+  fn touch(finger: Int) {
+    @waiting_finger = if steering.is_pressed { none } else { finger }
+    if steering.is_pressed { on.use() }
+  }
+
+  fn lift(finger: Int, counts: Bool) {
+    if @waiting_finger != finger { return }
+    @waiting_finger = none
+    if counts { on.use() }
+  }
+
   <button
     type="button"
     on.mousedown={event.prevent_default()}
-    on.pointerdown={if event.touch and steering.is_pressed { on.use() }}
+    on.pointerdown={if event.touch { touch(event.id) }}
+    on.pointerup={lift(event.id, is_over(event))}
+    on.pointercancel={lift(event.id, false)}
+    on.touchend={event.prevent_default()}
     on.click={on.use()}
     ...
   >
     children()
   </button>
+}
+
+fn is_over(event: PointerEvent) -> Bool {
+  0.0 <= event.x <= event.width and 0.0 <= event.y <= event.height
 }
