@@ -1,4 +1,4 @@
-import test_tabs { BrowserTab, becomes_true, css, open_tab, role, wait }
+import test_tabs { BrowserTab, becomes_true, css, open_blank_tab, open_tab, role, wait }
 import ./playing { abu, hook, is_at_rest, map, position_of, run_to, stake_and_finish, start }
 import ./vector { Vector }
 
@@ -170,6 +170,16 @@ test "the map and its controls fit in the window together" {
   tab.resize(width, height)
   (top, dock) = (tab.bounding_box(css("header")).y, tab.bounding_box(css(".dock")))
   expect not tab.overflows_horizontally(css("html")) and dock.y + dock.height - top <= F64(height)
+}
+
+test "a phone on its side shows the whole map and its controls at once" {
+  (width, height) = each((667, 375), (844, 340))
+  tab = open_blank_tab()
+  tab.resize(width, height)
+  tab.visit("/")
+  tab.click("Take the rope")
+  dock = tab.bounding_box(css(".dock"))
+  expect tab.bounding_box(map()).y >= 0.0 and dock.y + dock.height <= F64(height)
 }
 
 test "nothing that's pressed at random breaks the page" {
