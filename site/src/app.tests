@@ -172,6 +172,21 @@ test "the map and its controls fit in the window together" {
   expect not tab.overflows_horizontally(css("html")) and dock.y + dock.height - top <= F64(height)
 }
 
+test "in a window of any shape, the map and its controls fit, and nothing spills sideways" {
+  set_time_limit(3m)
+  tab = start()
+
+  // These include each size at which the layout changes.
+  for width in [320, 480, 559, 560, 700, 701, 844, 1366] {
+    for height in [320, 375, 520, 590, 591, 700, 1024] {
+      tab.resize(width, height)
+      (frame, dock) = (tab.bounding_box(map()), tab.bounding_box(css(".dock")))
+      expect dock.y + dock.height - frame.y <= F64(height)
+      expect frame.width >= 280.0 and not tab.overflows_horizontally(css("html, header, .dock"))
+    }
+  }
+}
+
 test "a phone on its side shows the whole map and its controls at once" {
   (width, height) = each((667, 375), (844, 340))
   tab = open_blank_tab()
