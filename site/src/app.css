@@ -37,10 +37,20 @@ aside :global(p) { margin: 0; }
 aside :global(hgroup p) { color: var(--faded-ink); font-style: italic; }
 
 /* Beside the map, the papyrus scrolls and doesn't push the map about. */
-@media (min-width: 701px) and (orientation: landscape) {
+@media (min-width: 701px) and (min-height: 591px) and (orientation: landscape) {
   aside { contain: size; overflow-y: auto; }
 }
 
-@media (max-width: 700px), (orientation: portrait) {
-  .game { grid-template-columns: minmax(0, 1fr); align-content: start; padding: 8px; }
+/* In a small window the controls take two rows, and the map leaves room for those. */
+@media (max-width: 700px), (max-height: 590px), (orientation: portrait) {
+  .game { --map-width: calc((100dvh - 134px) * 32 / 21); grid-template-columns: minmax(0, 1fr); align-content: start; padding: 8px; }
+  .stage { max-width: var(--map-width); margin-inline: auto; }
+}
+
+/* On its side, a phone has no room above the map. So the rest goes beside it, and scrolls past. */
+@media (min-width: 560px) and (orientation: landscape) and ((max-width: 700px) or (max-height: 590px)) {
+  .game { grid-template: auto 1fr / minmax(0, var(--map-width)) clamp(252px, 36vw, 330px); align-content: stretch; gap: 8px; }
+  main { position: sticky; top: 8px; grid-area: 1 / 1 / 3; align-self: start; }
+  header { grid-column: 2; }
+  h1 { font-size: 14px; letter-spacing: 0.04em; }
 }

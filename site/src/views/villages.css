@@ -5,7 +5,7 @@ nav [aria-current="true"] { box-shadow: inset 0 -2px var(--gold); }
 footer { display: flex; gap: 8px; }
 footer button { flex: 1; height: 44px; padding: 0 6px; font-size: 17px; }
 
-@media (max-width: 700px), (orientation: portrait) {
-  nav { order: 1; width: 100%; }
-  nav button { padding-inline: 0; }
+@media (max-width: 700px), (max-height: 590px), (orientation: portrait) {
+  nav { order: 1; width: 100%; container-type: inline-size; }
+  nav button { --scarab-size: min(14px, 3.8cqw); padding-inline: 0; font-size: min(16px, 5.4cqw); }
 }
