@@ -1,11 +1,14 @@
 import test_tabs { BrowserTab, css }
-import ../playing { abu, corners_in, drawn, hook, numbers_after, run_to, seen_at, start, surveyor }
+import ../playing {
+  abu, corners_in, drawn, hook, map, numbers_after, run_to, seen_at, start, surveyor,
+}
 
 with test_tabs
 
-// Her arms meet 25 units above her feet, in a figure that's scaled and leans.
+// Her arms meet 25 units above her feet, in a figure that's scaled and leans. The shadow at her
+// feet is 18 units wide, which gives the scale after every style.
 fn drawn_hands(tab: BrowserTab) -> Vector {
-  scale = numbers_after("scale(", drawn(tab, ".surveyor", "transform"))[0]
+  scale = tab.bounding_box(css(".footing")).width / tab.bounding_box(map()).width * 32.0 / 18.0
   lean = numbers_after("rotate(", drawn(tab, ".surveyor .footing + g", "transform"))[0].to_radians()
   surveyor(tab) + Vector { x: lean.sin(), y: -lean.cos() } * (25.0 * scale)
 }
@@ -73,4 +76,13 @@ test "a rope on a stake starts where she put it, and goes when it's pulled up" {
 
   tab.press("z")
   expect tab.count(css(".rope, .reach")) == 0
+}
+
+test "on a phone, where she's drawn larger, the rope still ends in her hands" {
+  set_time_limit(3m)
+  tab = start()
+  tab.resize(390, 800)
+  hook(tab, 3)
+  run_to(tab, abu()[3].x + 4.4, abu()[3].y + 3.3)
+  _ = expect_rope(tab, abu()[3], 6)
 }
