@@ -1,4 +1,4 @@
-import test_tabs { BrowserTab, css }
+import test_tabs { BrowserTab, css, wait }
 import ../playing {
   abu, corners_in, drawn, hook, map, numbers_after, run_to, seen_at, start, surveyor,
 }
@@ -85,4 +85,22 @@ test "on a phone, where she's drawn larger, the rope still ends in her hands" {
   hook(tab, 3)
   run_to(tab, abu()[3].x + 4.4, abu()[3].y + 3.3)
   _ = expect_rope(tab, abu()[3], 6)
+}
+
+test "at any size, wherever she is, she holds the rope and its count is on the map" {
+  set_time_limit(4m)
+  tab = start()
+  hook(tab, 3)
+  tab.click("Lock at knot 9")
+  for y in [0.0, 2.6, 3.0, 9.0] {
+    run_to(tab, 12.0, y)
+
+    // The map is just under 560 pixels wide in the second, and just over in the third.
+    for width in [360, 575, 578, 1280] {
+      tab.resize(width, 800)
+      wait(200ms)
+      _ = expect_rope(tab, abu()[3], 9)
+      expect tab.bounding_box(css(".count")).y >= tab.bounding_box(map()).y
+    }
+  }
 }
