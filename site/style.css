@@ -34,10 +34,8 @@ dialog { background: var(--papyrus); color: var(--ink); }
 .mood-angry { --mood: #f2a05c; }
 .mood-furious { --mood: #8e1d12; }
 
-/* The whole map has to fit on a phone, so what stands on it is drawn larger there. */
-@container (max-width: 560px) {
-  .figure { scale: 1.5; }
-}
+/* The Board sets this, since the rope has to follow her hands. */
+.figure { scale: var(--figure-scale); }
 
 @media (prefers-reduced-motion: reduce) {
   * { animation: none !important; }

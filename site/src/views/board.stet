@@ -1,4 +1,5 @@
 // The map, on which the game is played.
+import page
 import ../game
 import ../steering
 import ./closeup { Closeup }
@@ -10,7 +11,16 @@ import ./scenery { Scenery }
 import ./surveyor { Surveyor, Wake }
 import ./wildlife { Hippos, Pools }
 
+// The whole map has to fit on a phone, so what stands on it is drawn larger there.
+var figure_scale = 1.0
+
 pub view Board() {
+  task measure {
+    await page.watch_rect("#map", box => if box is some(map) {
+      @figure_scale = if map.width <= 560.0 { 1.5 } else { 1.0 }
+    })
+  }
+
   <div class="frame" inert={game.phase != :surveying}>
     <Scenery/>
     <div class="dusk" class.fallen={game.seconds_taken >= game.village.daylight}></div>
@@ -20,6 +30,7 @@ pub view Board() {
       role="application"
       aria-label="The flooded fields"
       tabindex="0"
+      style.--figure-scale="{@figure_scale}"
       on.pointerdown={press(event)}
       on.pointermove={steering.drag(event.id, pointed_at(event))}
       on.pointerup={steering.lift(event.id)}
@@ -79,7 +90,7 @@ view RopeRunner() {
   live feet = game.survey.runner.position()
 
   if game.held_rope is some(rope) {
-    <KnottedRope rope={rope} feet={@feet} hands={@feet + game.pose.hands()}/>
+    <KnottedRope rope={rope} feet={@feet} hands={@feet + game.pose.hands() * @figure_scale}/>
     <g transform={stand_at(@feet)}>
       // At the top of the map there's no room over her head.
       <g class="figure">
@@ -87,7 +98,7 @@ view RopeRunner() {
           class="count"
           class.locked={rope.is_locked}
           number={rope.knots}
-          height={if @feet.y < 2.5 { -22 } else { 72 }}
+          height={if @feet.y < 2.8 { -22 } else { 72 }}
         />
       </g>
     </g>

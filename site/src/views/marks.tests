@@ -85,6 +85,7 @@ test "on a phone, where she's drawn larger, the rope still ends in her hands" {
   hook(tab, 3)
   run_to(tab, abu()[3].x + 4.4, abu()[3].y + 3.3)
   _ = expect_rope(tab, abu()[3], 6)
+  expect drawn_hands(tab).distance_to(surveyor(tab)).is_near(0.9 * 1.5, 0.005)
 }
 
 test "at any size, wherever she is, she holds the rope and its count is on the map" {
