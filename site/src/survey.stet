@@ -4,7 +4,7 @@ import ./flood { Estate }
 import ./grooves { Grooves }
 import ./land { Spot, knot }
 import ./ring { Ring }
-import ./rope { Knots, Rope, Tether, is_same_hold }
+import ./rope { Knots, Rope, Tether, is_same_hold, reaches }
 import ./runner { Runner, Steering }
 import ./vector { Vector }
 
@@ -36,6 +36,10 @@ pub type Survey {
   // The stones stay where the record has them, and there's at most one stake for each lost corner.
   claim @estate.record.stone_count <= @posts.size <= @estate.record.landmarks.size
   claim every i in 0..@estate.record.stone_count { @posts[i] == @estate.record.landmarks[i].spot }
+  // No stake stands within a knot of an earlier post, so a rope's anchor tells which post it's on.
+  claim every stake in @estate.record.stone_count..@posts.size {
+    every earlier in 0..stake { not reaches(@posts[earlier], 1, @posts[stake]) }
+  }
   // A rope is always on a post that's standing, and she carries none on an errand.
   claim if @runner.tether.rope is some(rope) { @posts.has(rope.anchor) }
   claim if @errand is some(post) { post < @posts.size and @runner.tether.rope is none }
@@ -80,13 +84,11 @@ pub fn Survey.measures(self) -> List<Measure> {
 pub fn Survey.rings(self) -> List<Ring> { @measures().map(measure => measure.ring) }
 pub fn Survey.crossings(self) -> List<Vector> { @grooves.crossings(@rings()) }
 
-pub fn Survey.post_near(self, position: Vector, knots: F64) -> Size? {
-  spot = Spot.nearest(position)
-  nearest = try @posts.min_by(post => post.squared_distance(spot))
-  if nearest.position().distance_to(position) <= knots { @posts.find(nearest) } else { none }
+pub fn Survey.post_in_reach(self) -> Size? {
+  nearest = try @posts.min_by(post => post.squared_distance(@runner.tether.spot))
+  gap = nearest.position().distance_to(@runner.position())
+  if gap <= throw { @posts.find(nearest) } else { none }
 }
-
-pub fn Survey.post_in_reach(self) -> Size? { @post_near(@runner.position(), throw) }
 
 // One control hooks the rope, locks it and lets it go, in turn.
 pub fn Survey.work_rope(edit self) {
@@ -125,7 +127,10 @@ fn Survey.hook(edit self, post: Size) {
 
 // No two corners are within a knot of each other, so a stake there would be a slip of the finger.
 pub fn Survey.can_stake(self) -> Bool {
-  not @is_complete() and @post_near(@runner.position(), 1.0) is none
+  spec is_clear = every post in @posts { not reaches(post, 1, @runner.tether.spot) }
+  claim result == (@posts.size < @estate.record.landmarks.size and is_clear)
+
+  not @is_complete() and not @posts.any(post => @runner.tether.spot.is_within(knot, post))
 }
 
 // She drops the rope and catches hold of the stake, ready to swing from it.
