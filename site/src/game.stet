@@ -39,8 +39,8 @@ live posts = @survey.posts
 live is_complete = @survey.is_complete()
 
 // A survey isn't saved, so each way of leaving one asks first if this is true.
-live has_work = @phase == :surveying
-  and (@survey.stake_count() > 0 or not @survey.grooves.all.is_empty())
+live has_work =
+  @phase == :surveying and (@survey.stake_count() > 0 or not @survey.grooves.all.is_empty())
 
 // The page opens with the master in mid-swing, on other fields than the player will get.
 fn opening_scene() -> Survey { master.survey_for(flood.recede(:abu, 144), 9.0) }

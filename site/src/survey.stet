@@ -136,6 +136,7 @@ pub fn Survey.can_stake(self) -> Bool {
 // She drops the rope and catches hold of the stake, ready to swing from it.
 pub fn Survey.drop_stake(edit self) {
   claim @posts == if old @can_stake() { old @posts + [old @runner.tether.spot] } else { old @posts }
+  claim identical(@elapsed, old @elapsed)
 
   if not @can_stake() { return }
   @posts.push(@runner.tether.spot)
@@ -145,6 +146,7 @@ pub fn Survey.drop_stake(edit self) {
 
 pub fn Survey.pull_stake(edit self) {
   claim @posts == (old @posts)[..max(old @posts.size - 1, @estate.record.stone_count)]
+  claim identical(@elapsed, old @elapsed)
 
   if @stake_count() == 0 { return }
   last = @posts.size - 1
