@@ -1,0 +1,174 @@
+#!/usr/bin/env python3
+"""Plays the built page in Chromium on other keyboards than a US one.
+
+A page test can't say what a key types apart from where it is, so this sends keys by Chromium's own
+protocol. `stet test --scripts` runs it, with the built site in SITE.
+"""
+import functools
+import http.server
+import json
+import os
+import shutil
+import signal
+import subprocess
+import tempfile
+import threading
+import unittest
+
+# The page gets frames only when the test asks, so a slow machine plays the same game.
+HELPERS = """
+let waiting = [], now = 0
+window.requestAnimationFrame = callback => waiting.push(callback)
+const settle = () => scheduler.postTask(() => {}, { priority: "background" })
+const all = selector => document.querySelectorAll(selector)
+
+async function play(tenths) {
+  for (let i = 0; i < tenths; i++) {
+    now += 100
+    for (const callback of waiting.splice(0)) callback(now)
+    await settle()
+  }
+}
+
+async function click(label) {
+  while (!all(`[aria-label="${label}"]`).length) await play(1)
+  all(`[aria-label="${label}"]`)[0].click()
+  await settle()
+}
+
+async function look() {
+  await settle()
+  const [x, y] = all(".surveyor")[0].getAttribute("transform").match(/[-\\d.]+/g).map(Number)
+  return { stakes: all(".post").length - 4, knots: all(".rope-knot").length, x, y }
+}
+"""
+
+
+class QuietHandler(http.server.SimpleHTTPRequestHandler):
+    def log_message(self, *_):
+        pass
+
+
+class Tab:
+    def __init__(self, address, profile):
+        program = os.environ.get("CHROME_PATH") or os.environ.get("CHROME") or "chromium"
+        flags = ["--headless", "--remote-debugging-pipe", "--disable-background-networking"]
+        if os.geteuid() == 0:
+            flags.append("--no-sandbox")  # Chromium won't start as root otherwise.
+
+        # It reads commands from file 3, and answers on file 4.
+        self.browser = subprocess.Popen(
+            ["sh", "-c", 'exec "$@" 3<&0 4>&1 </dev/null >/dev/null 2>&1', "sh", program, *flags,
+             f"--user-data-dir={profile}"],
+            stdin=subprocess.PIPE, stdout=subprocess.PIPE)
+        self.session = {}
+        target = self.send("Target.createTarget", url="about:blank")
+        self.session = self.send("Target.attachToTarget", **target, flatten=True)
+        self.send("Page.enable")
+        self.send("Page.addScriptToEvaluateOnNewDocument", source=HELPERS)
+        self.send("Page.navigate", url=address)
+
+    def send(self, method, **params):
+        command = {"id": 1, "method": method, "params": params, **self.session}
+        self.browser.stdin.write(json.dumps(command).encode() + b"\0")
+        self.browser.stdin.flush()
+        while True:
+            message = bytearray()
+            while (byte := self.browser.stdout.read(1)) != b"\0":
+                assert byte, "Chromium has gone, or isn't on PATH or in CHROME_PATH"
+                message += byte
+            reply = json.loads(message)
+            if "id" in reply:
+                assert "error" not in reply and "exceptionDetails" not in reply["result"], reply
+                return reply["result"]
+
+    def run(self, code):
+        reply = self.send("Runtime.evaluate", expression=code, awaitPromise=True, returnByValue=True)
+        return reply["result"].get("value")
+
+    def down(self, typed, place, shift=False):
+        self.send("Input.dispatchKeyEvent", type="keyDown", key=typed, code=place, modifiers=8 * shift)
+
+    def up(self, typed, place, shift=False):
+        self.send("Input.dispatchKeyEvent", type="keyUp", key=typed, code=place, modifiers=8 * shift)
+
+    def close(self):
+        self.session = {}
+        self.send("Browser.close")
+        self.browser.communicate()
+
+
+def setUpModule():
+    global tab
+    signal.alarm(600)
+    handler = functools.partial(QuietHandler, directory=os.environ["SITE"])
+    server = http.server.ThreadingHTTPServer(("127.0.0.1", 0), handler)
+    threading.Thread(target=server.serve_forever, daemon=True).start()
+    profile = tempfile.mkdtemp()
+    unittest.addModuleCleanup(shutil.rmtree, profile, ignore_errors=True)
+    tab = Tab(f"http://127.0.0.1:{server.server_port}/", profile)
+    unittest.addModuleCleanup(tab.close)
+    tab.run('click("Survey Abu")')
+
+
+def get_ready():
+    """Leaves her at rest a few knots from her one stake, with the rope locked on it at 6."""
+    for label in ["Pull up the last stake"] * 2 + ["Survey Abu", "Drop stake", "Hook", "Lock at knot 6"]:
+        tab.run(f'click("{label}")')
+    tab.down("ArrowRight", "ArrowRight")
+    tab.run("play(5)")
+    tab.up("ArrowRight", "ArrowRight")
+    tab.run("play(8)")
+
+
+def changes(before, after):
+    """Says in words all that happened between two looks at the page."""
+    words = {"stakes": ("pulls", "drops"), "x": ("west", "east"), "y": ("north", "south")}
+    seen = [pair[after[name] > before[name]] for name, pair in words.items() if after[name] != before[name]]
+
+    # The rope goes with a stake that's pulled up, and she lets go of it to drop one.
+    if after["knots"] != before["knots"] and after["stakes"] == before["stakes"]:
+        seen.append(f"locks at {after['knots']}")
+    return ", ".join(seen) or "nothing"
+
+
+def during(tenths):
+    before = tab.run("look()")
+    return changes(before, tab.run(f"play({tenths}).then(look)"))
+
+
+def effect_of(typed, place):
+    get_ready()
+    before = tab.run("look()")
+    tab.down(typed, place)
+    after = tab.run("play(1).then(look)")
+    tab.up(typed, place)
+    return changes(before, after)
+
+
+class Keyboards(unittest.TestCase):
+    def test_german(self):
+        self.assertEqual(
+            [effect_of("y", "KeyZ"), effect_of("z", "KeyY"), effect_of("Z", "KeyY")],
+            ["nothing", "pulls", "pulls"])
+
+    def test_russian(self):
+        self.assertEqual(effect_of("я", "KeyZ"), "pulls")
+
+    def test_french(self):
+        self.assertEqual(
+            [effect_of("q", "KeyA"), effect_of("a", "KeyQ"), effect_of("z", "KeyW")],
+            ["locks at 5", "west", "pulls"])
+
+    def test_a_key_that_lifts_as_a_capital_stops_pushing(self):
+        get_ready()
+        tab.down("d", "KeyD")
+        self.assertEqual(during(1), "east")
+        tab.down("Shift", "ShiftLeft", shift=True)
+        tab.up("D", "KeyD", shift=True)
+        tab.up("Shift", "ShiftLeft")
+        tab.run("play(4)")
+        self.assertEqual(during(1), "nothing")
+
+
+unittest.main()
