@@ -10,10 +10,20 @@ import json
 import os
 import shutil
 import signal
+import string
 import subprocess
 import tempfile
 import threading
 import unittest
+
+# What the page says of each letter, for the rope that get_ready leaves.
+PROMISED = {
+    "W": "north", "A": "west", "S": "south", "D": "east",
+    "Q": "locks at 5", "E": "locks at 7", "F": "drops", "Z": "pulls",
+}
+
+# The places of those letters on a US keyboard, of one more, and of a key that has none there.
+PLACES = [f"Key{letter}" for letter in PROMISED] + ["KeyY", "Comma"]
 
 # The page gets frames only when the test asks, so a slow machine plays the same game.
 HELPERS = """
@@ -137,16 +147,27 @@ def during(tenths):
     return changes(before, tab.run(f"play({tenths}).then(look)"))
 
 
-def effect_of(typed, place):
-    get_ready()
+def is_still_pushed():
+    tab.run("play(4)")
+    return during(1) != "nothing"
+
+
+def effect_of(typed, place, lifts_as=None):
+    """Presses a key for a tenth of a second, says what that did, and gets ready for the next."""
     before = tab.run("look()")
     tab.down(typed, place)
-    after = tab.run("play(1).then(look)")
-    tab.up(typed, place)
-    return changes(before, after)
+    effect = changes(before, tab.run("play(1).then(look)"))
+    tab.up(lifts_as or typed, place)
+    if effect != "nothing":
+        assert not is_still_pushed(), f"{typed} at {place} goes on pushing after it's lifted"
+        get_ready()
+    return effect
 
 
 class Keyboards(unittest.TestCase):
+    def setUp(self):
+        get_ready()
+
     def test_german(self):
         self.assertEqual(
             [effect_of("y", "KeyZ"), effect_of("z", "KeyY"), effect_of("Z", "KeyY")],
@@ -161,14 +182,38 @@ class Keyboards(unittest.TestCase):
             ["locks at 5", "west", "pulls"])
 
     def test_a_key_that_lifts_as_a_capital_stops_pushing(self):
-        get_ready()
         tab.down("d", "KeyD")
         self.assertEqual(during(1), "east")
         tab.down("Shift", "ShiftLeft", shift=True)
         tab.up("D", "KeyD", shift=True)
         tab.up("Shift", "ShiftLeft")
-        tab.run("play(4)")
-        self.assertEqual(during(1), "nothing")
+        self.assertFalse(is_still_pushed())
+
+    def test_a_letter_does_what_the_page_says_wherever_it_is(self):
+        for letter in string.ascii_letters:
+            with self.subTest(letter):
+                effects = {effect_of(letter, place, lifts_as=letter.swapcase()) for place in PLACES}
+                self.assertEqual(effects, {PROMISED.get(letter.upper(), "nothing")})
+
+    def test_a_key_that_types_no_letter_goes_by_its_place(self):
+        # Some of these are next to the alphabet, begin with a letter, or have one as their capital.
+        for typed in ["я", "Я", "é", "ſ", "@", "[", "`", "{", "Dead", ""]:
+            with self.subTest(typed):
+                self.assertEqual(
+                    [effect_of(typed, place) for place in PLACES],
+                    [*PROMISED.values(), "nothing", "nothing"])
+
+    def test_lifting_a_key_ends_its_own_push_whatever_it_types_by_then(self):
+        self.assertEqual(effect_of("a", "KeyQ", lifts_as="æ"), "west")
+
+        # On a Dvorak keyboard, both of these run her north.
+        tab.down("w", "Comma")
+        tab.down(",", "KeyW")
+        tab.up(",", "KeyW")
+        self.assertEqual(during(1), "north")
+        tab.down("W", "Comma")  # It repeats, now with Caps Lock on.
+        tab.up("W", "Comma")
+        self.assertFalse(is_still_pushed())
 
 
 unittest.main()
