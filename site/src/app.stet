@@ -70,7 +70,7 @@ fn press(event: KeyEvent) {
 
   // Someone who has tabbed to a button needs these two keys to press it.
   if event.key is " " | "Enter" and not Window.find("button:focus", "id").is_empty() { return }
-  match event.code {
+  match steering.key_name(event) {
     "Space" => if not event.repeat { game.work_rope() }
     "Enter" | "NumpadEnter" | "KeyF" => if not event.repeat { game.stake_or_finish() }
     "KeyZ" => if not event.repeat { game.pull_stake() }
