@@ -1,5 +1,5 @@
 // What the village makes of a finished survey.
-import ./complaint { Complaint, counts_loss, lost_patches }
+import ./complaint { Complaint, Mood, counts_loss, lost_patches }
 import ./flood { Estate }
 import ./land { Spot }
 import ./polygon { Polygon, overlay }
@@ -86,12 +86,49 @@ pub fn Verdict.allowances(self) -> List<Int> {
   [120, 50, 20].map(for_a_field => for_a_field * @farmers.size)
 }
 
+table most_scarabs(mood: Mood) -> Scarabs {
+  :furious => 1
+  :angry   => 2
+  else     => 3
+}
+
+// People are numbered as the papyrus lists them, with the goatherd after the farmers.
+pub fn Verdict.complaint_of(self, person: Size) -> Complaint {
+  require person <= @farmers.size
+
+  if person < @farmers.size { @farmers[person].complaint } else { @goatherd.complaint }
+}
+
+// Whoever lost most, and so is in the worst mood. In a tie, that's the first.
+fn Verdict.worst_off(self) -> Size {
+  var worst: Size = 0
+  for person in 1..=@farmers.size {
+    if @complaint_of(person).lost > @complaint_of(worst).lost { worst = person }
+  }
+
+  worst
+}
+
+spec fn is_anyone(verdict: Verdict, mood: Mood) -> Bool {
+  verdict.goatherd.complaint.mood == mood
+    or (any farmer in verdict.farmers { farmer.complaint.mood == mood })
+}
+
 pub fn Verdict.scarabs(self) -> Scarabs {
   // These are the figures that README.md gives, in tenths.
   spec lost = @farmers.sum(farmer => farmer.complaint.lost) + @goatherd.complaint.lost
   claim (result >= 1) == (lost <= 120 * @farmers.size)
-  claim (result >= 2) == (lost <= 50 * @farmers.size)
-  claim (result >= 3) == (lost <= 20 * @farmers.size)
+  claim (result >= 2) == (lost <= 50 * @farmers.size and not is_anyone(self, :furious))
+  claim (result >= 3)
+    == (lost <= 20 * @farmers.size
+      and not is_anyone(self, :furious)
+      and not is_anyone(self, :angry))
 
-  @allowances().count(most => @total_lost() <= most)
+  // However well the rest went, no survey is called true that cost one person 6 square knots.
+  claim if result == 3 {
+    @goatherd.complaint.lost < 60 and (every farmer in @farmers { farmer.complaint.lost < 60 })
+  }
+
+  allowed = @allowances().count(most => @total_lost() <= most)
+  min(allowed, most_scarabs(@complaint_of(@worst_off()).mood))
 }

@@ -38,6 +38,38 @@ test "an allowance may be used to the full" {
 
 fn true_spots(estate: Estate) -> List<Spot> { estate.record.landmarks.map(mark => mark.spot) }
 
+// Iunu's first flood, with every stake on its corner but these, which are numbered from 1.
+fn iunu_with(slips: [(Int, Spot)]) -> Verdict {
+  estate = flood.recede(:iunu, 3)
+  var posts = true_spots(estate)
+  for (stake, spot) in slips { posts[estate.record.stone_count + stake - 1] = spot }
+  Verdict(estate, posts)
+}
+
+test "a furious farmer leaves one scarab, though the total allows three" {
+  verdict = iunu_with([(6, at(20.5, 5.3))])
+  expect verdict.allowances() == [960, 400, 160]
+  expect losses(verdict) == [0, 0, 0, 157, 0, 0, 0, 0, 0] and verdict.scarabs() == 1
+}
+
+test "an angry farmer leaves two scarabs, and one who grumbles leaves three" {
+  (angry, grumbling) = (iunu_with([(6, at(21.7, 3.5))]), iunu_with([(6, at(21.7, 3.47))]))
+  expect losses(angry)[3] == 60 and angry.scarabs() == 2
+  expect losses(grumbling)[3] == 59 and grumbling.scarabs() == 3
+}
+
+test "the goatherd's fury costs as much as a farmer's" {
+  verdict = iunu_with([(6, at(25.0, 0.0))])
+  expect verdict.farmers.all(farmer => farmer.complaint.mood == :delighted)
+  expect losses(verdict)[8] == 156 and verdict.scarabs() == 1
+}
+
+test "two angry farmers cost no more than one" {
+  verdict = iunu_with([(6, at(21.0, 4.0)), (10, at(4.0, 13.0))])
+  expect losses(verdict)[3..5] == [98, 119] and verdict.total_lost() == 217
+  expect verdict.scarabs() == 2
+}
+
 fn outlines(estate: Estate, spots: [Spot]) -> List<List<Vector>> {
   estate.fields.map(field => field.corners.map(i => spots[i].position()))
 }
