@@ -132,3 +132,37 @@ pub fn Verdict.scarabs(self) -> Scarabs {
   allowed = @allowances().count(most => @total_lost() <= most)
   min(allowed, most_scarabs(@complaint_of(@worst_off()).mood))
 }
+
+// What stands between a survey and its next scarab: an allowance that its total is over, and the
+// person to name if a mood bars it.
+pub data Shortfall { allowance: Int? = none, objector: Size? = none }
+
+pub fn Verdict.shortfall(self) -> Shortfall {
+  spec next = @scarabs() + 1
+  spec lost = @farmers.sum(farmer => farmer.complaint.lost) + @goatherd.complaint.lost
+  spec most = @farmers.size * (if next == 1 { 120 } else if next == 2 { 50 } else { 20 })
+  claim (result.allowance is not none) == (next <= 3 and lost > most)
+  claim if result.allowance is some(given) { given == most }
+  claim (result.objector is not none)
+    == ((next == 2 and is_anyone(self, :furious)) or (next == 3 and is_anyone(self, :angry)))
+
+  // The one who's named is in the mood that bars it, and is the first of those who lost most.
+  claim if result.objector is some(named) {
+    named <= @farmers.size
+      and @complaint_of(named).mood == (if next == 2 { Mood.furious } else { Mood.angry })
+      and (every other in 0..=@farmers.size {
+        @complaint_of(other).lost <= @complaint_of(named).lost
+      })
+      and (every earlier in 0..named { @complaint_of(earlier).lost < @complaint_of(named).lost })
+  }
+
+  // No scarab is withheld without a reason, and a full set comes with no reproach.
+  claim (result == Shortfall {}) == (@scarabs() == 3)
+
+  (earned, worst) = (@scarabs(), @worst_off())
+  allowance = @allowances().get(earned) else return Shortfall {}
+  Shortfall {
+    allowance: if @total_lost() > allowance { allowance } else { none },
+    objector: if most_scarabs(@complaint_of(worst).mood) <= earned { worst } else { none },
+  }
+}

@@ -2,6 +2,7 @@ import random
 import ./flood
 import ./helpers { at, two_fields }
 import ./offcuts { area_of, covers, ground_lost, middle_of, rounds_to }
+import ./polygon { Patch }
 import ./vector { Vector }
 import ./village { Village }
 
@@ -50,24 +51,56 @@ test "a furious farmer leaves one scarab, though the total allows three" {
   verdict = iunu_with([(6, at(20.5, 5.3))])
   expect verdict.allowances() == [960, 400, 160]
   expect losses(verdict) == [0, 0, 0, 157, 0, 0, 0, 0, 0] and verdict.scarabs() == 1
+  expect verdict.shortfall() == Shortfall { objector: 3 }
 }
 
 test "an angry farmer leaves two scarabs, and one who grumbles leaves three" {
   (angry, grumbling) = (iunu_with([(6, at(21.7, 3.5))]), iunu_with([(6, at(21.7, 3.47))]))
   expect losses(angry)[3] == 60 and angry.scarabs() == 2
   expect losses(grumbling)[3] == 59 and grumbling.scarabs() == 3
+  expect angry.shortfall() == Shortfall { objector: 3 } and grumbling.shortfall() == Shortfall {}
 }
 
 test "the goatherd's fury costs as much as a farmer's" {
   verdict = iunu_with([(6, at(25.0, 0.0))])
   expect verdict.farmers.all(farmer => farmer.complaint.mood == :delighted)
   expect losses(verdict)[8] == 156 and verdict.scarabs() == 1
+  expect verdict.shortfall() == Shortfall { objector: 8 }
 }
 
 test "two angry farmers cost no more than one" {
   verdict = iunu_with([(6, at(21.0, 4.0)), (10, at(4.0, 13.0))])
   expect losses(verdict)[3..5] == [98, 119] and verdict.total_lost() == 217
-  expect verdict.scarabs() == 2
+  expect verdict.scarabs() == 2 and verdict.shortfall() == Shortfall { allowance: 160, objector: 4 }
+}
+
+test "a mood that doesn't bar the next scarab isn't held against the survey" {
+  (angry, furious) = (staked(at(8.0, 9.0), at(17.0, 9.0)), staked(at(8.0, 9.0), at(21.0, 9.0)))
+  expect losses(angry) == [0, 0, 120] and angry.shortfall() == Shortfall { allowance: 100 }
+  expect losses(furious) == [0, 0, 280] and furious.shortfall() == Shortfall { allowance: 240 }
+}
+
+// A verdict in which the farmers, and last the goatherd, have lost this many tenths.
+fn having_lost(tenths: [Int]) -> Verdict {
+  var farmers = tenths.map(lost => {
+    outline = Polygon { corners: [] }
+    patch = Patch { outline, area: F64(lost) / 10.0, was_owned: true, is_owned: false }
+    Hearing { complaint: Complaint([patch]), lost_ground: [] }
+  })
+
+  goatherd = farmers.pop() else panic("there's no goatherd")
+  Verdict { true_fields: [], staked_fields: [], farmers, goatherd }
+}
+
+test "in a tie, the first on the papyrus is named" {
+  expect having_lost([60, 70, 70, 0, 0]).shortfall().objector == 1
+  expect having_lost([0, 0, 150, 150]).shortfall().objector == 2
+  expect having_lost([0, 0, 150, 151]).shortfall().objector == 3
+}
+
+test "a total that just meets the allowance isn't said to be over it" {
+  expect having_lost([60, 0, 0, 0]).shortfall() == Shortfall { objector: 0 }
+  expect having_lost([60, 0, 0, 1]).shortfall() == Shortfall { allowance: 60, objector: 0 }
 }
 
 fn outlines(estate: Estate, spots: [Spot]) -> List<List<Vector>> {

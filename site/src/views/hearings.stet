@@ -14,14 +14,25 @@ table headline(scarabs: Scarabs) -> Str {
   else => "Uproar in the village"
 }
 
+fn name_of(verdict: Verdict, person: Size) -> Text {
+  if person < verdict.farmers.size { farmer_names[person] } else { "The goatherd" }
+}
+
 pub view Hearings(verdict: Verdict, score: Score, village: Village) {
+  live shortfall = verdict.shortfall()
+
   <hgroup tabindex="-1" autofocus>
     <Awards score={score} village={village}/>
     <h2>{headline(verdict.scarabs())}</h2>
     <p class="total">
       "{square_knots(verdict.total_lost())} square knots lost in all."
-      if verdict.allowances().get(verdict.scarabs()) is some(most) {
+      if @shortfall.allowance is some(most) {
         " The next scarab takes {square_knots(most)} or less."
+      }
+      if @shortfall.objector is some(person) {
+        mood = verdict.complaint_of(person).mood
+        if @shortfall.allowance is none { " For the next scarab," } else { " Also," }
+        " nobody may be {mood.name}. {name_of(verdict, person)} is {mood.name}, and lost the most."
       }
     </p>
     <p class="time">

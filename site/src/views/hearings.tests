@@ -1,0 +1,69 @@
+import test_tabs { BrowserTab, css }
+import ../flood
+import ../playing { abu, stake_and_finish, start }
+import ../vector { Vector }
+
+with test_tabs
+
+fn open_iunu() -> BrowserTab {
+  tab = start()
+  tab.click("Survey Iunu")
+  tab
+}
+
+// Stakes Iunu's first flood on its corners, but for these stakes, which are numbered from 1.
+fn stake_with(tab: BrowserTab, slips: [(Int, F64, F64)]) {
+  var stakes = flood.recede(:iunu, 3).record.landmarks[5..].map(corner => corner.spot.position())
+  for (stake, x, y) in slips { stakes[stake - 1] = Vector { x, y } }
+  stake_and_finish(tab, stakes)
+}
+
+// The awards, the headline, the total and the time.
+fn heading(tab: BrowserTab) -> List<Text> {
+  [tab.name_of(css("aside .scarabs"))] + tab.texts(css("aside h2, .total, .time"))
+}
+
+test "a furious farmer costs two scarabs and the sun, on the papyrus and in the saved best" {
+  set_time_limit(4m)
+  tab = open_iunu()
+  stake_with(tab, [(6, 20.5, 5.3)])
+  expect heading(tab) == [
+    "1 of 3 scarabs",
+    "Muttering on the dike",
+    "15.7 square knots lost in all. For the next scarab, nobody may be furious. Hori is furious, and lost the most.",
+    "It took 1:00.",
+  ]
+  tab.reload()
+  expect tab.name_of(css("#best-iunu")) == "1 of 3 scarabs"
+}
+
+test "a best that's already saved outlasts a quicker survey that leaves someone furious" {
+  set_time_limit(4m)
+
+  // It's stored once she has begun, since a village that has a best gets a new flood.
+  tab = open_iunu()
+  saved = `{"bests":{"iunu":{"scarabs":3,"seconds":200}}}`
+  tab.store(:local, "progress", saved)
+  stake_with(tab, [(6, 20.5, 5.3)])
+  expect heading(tab)[0] == "1 of 3 scarabs" and tab.stored(:local, "progress") == saved
+  expect tab.name_of(css("#best-iunu")) == "3 of 3 scarabs, and the sun"
+}
+
+test "the papyrus gives both the allowance and the mood if both are in the way" {
+  set_time_limit(4m)
+  tab = open_iunu()
+  stake_with(tab, [(6, 21.0, 4.0), (10, 4.0, 13.0)])
+  expect heading(tab)[..3] == [
+    "2 of 3 scarabs",
+    "A fair survey",
+    "21.7 square knots lost in all. The next scarab takes 16.0 or less. Also, nobody may be angry. Merit is angry, and lost the most.",
+  ]
+}
+
+test "the goatherd is named as the goatherd, however few the farmers" {
+  set_time_limit(3m)
+  tab = start()
+  stake_and_finish(tab, [abu()[4] - Vector { x: 1.5 }, abu()[5]])
+  expect heading(tab)[2]
+    == "8.4 square knots lost in all. The next scarab takes 4.0 or less. Also, nobody may be angry. The goatherd is angry, and lost the most."
+}
