@@ -101,12 +101,23 @@ pub fn Verdict.complaint_of(self, person: Size) -> Complaint {
 
 // Whoever lost most, and so is in the worst mood. In a tie, that's the first.
 fn Verdict.worst_off(self) -> Size {
+  claim result <= @farmers.size and is_first_worst(self, result, @farmers.size + 1)
+
   var worst: Size = 0
   for person in 1..=@farmers.size {
+    invariant worst < person and is_first_worst(self, worst, person)
+
     if @complaint_of(person).lost > @complaint_of(worst).lost { worst = person }
   }
 
   worst
+}
+
+// Of the first `count` people, none lost more than this one, and those before lost less.
+spec fn is_first_worst(verdict: Verdict, person: Int, count: Int) -> Bool {
+  losses = verdict.farmers.map(farmer => farmer.complaint.lost) + [verdict.goatherd.complaint.lost]
+  (every other in 0..count { losses[other] <= losses[person] })
+    and (every earlier in 0..person { losses[earlier] < losses[person] })
 }
 
 spec fn is_anyone(verdict: Verdict, mood: Mood) -> Bool {
@@ -150,10 +161,7 @@ pub fn Verdict.shortfall(self) -> Shortfall {
   claim if result.objector is some(named) {
     named <= @farmers.size
       and @complaint_of(named).mood == (if next == 2 { Mood.furious } else { Mood.angry })
-      and (every other in 0..=@farmers.size {
-        @complaint_of(other).lost <= @complaint_of(named).lost
-      })
-      and (every earlier in 0..named { @complaint_of(earlier).lost < @complaint_of(named).lost })
+      and is_first_worst(self, named, @farmers.size + 1)
   }
 
   // No scarab is withheld without a reason, and a full set comes with no reproach.
