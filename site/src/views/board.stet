@@ -39,8 +39,9 @@ pub view Board() {
       if game.shown_verdict is some(verdict) {
         <Grooves survey={game.survey}/>
         <Fields verdict={verdict}/>
+        <g class="villagers"><Villagers verdict={verdict}/></g>
+        // The posts come last, so that no face or label can hide a stake.
         <Posts/>
-        <Villagers verdict={verdict}/>
       } else {
         <Pools pools={game.survey.estate.hazards.pools}/>
         <Boundaries survey={game.survey}/>

@@ -1,4 +1,4 @@
-import test_tabs { BrowserTab, css }
+import test_tabs { BrowserTab, css, wait }
 import ../flood
 import ../playing { abu, stake_and_finish, start }
 import ../vector { Vector }
@@ -58,6 +58,19 @@ test "the papyrus gives both the allowance and the mood if both are in the way" 
     "A fair survey",
     "21.7 square knots lost in all. The next scarab takes 16.0 or less. Also, nobody may be angry. Merit is angry, and lost the most.",
   ]
+}
+
+test "a stake that stands on a farmer is drawn over her face and label" {
+  set_time_limit(4m)
+  tab = open_iunu()
+  stake_with(tab, [(6, 21.0, 4.0), (10, 4.0, 13.0)])
+  wait(2s)
+  merit = tab.bounding_box(css(".villagers > g:nth-child(5)"))
+  expect tab.bounding_box(css(".post-14 text")).overlaps(merit)
+  expect tab.texts(css(".post-14 text")) == ["10"]
+
+  // SVG paints in order, so whatever comes later is on top.
+  expect tab.count(css(".villagers .villager")) == 9 and tab.count(css(".villagers ~ .post")) == 15
 }
 
 test "the goatherd is named as the goatherd, however few the farmers" {

@@ -36,7 +36,7 @@ test "every face shows its owner's mood, on the map and on the papyrus" with tes
   var looks = Map<Mood, Look>()
   for i, line in tab.texts(css(".mood")) {
     mood = Mood.from_name(line.cut_last(' ').1 else "") else panic("that's no mood")
-    villager = "#map > g:nth-last-of-type({9 - i}) .villager"
+    villager = ".villagers > g:nth-child({i + 1}) .villager"
     for place in [villager, "aside li:nth-child({i + 1})"] {
       look = look_of(tab, "{place} .mood-{mood.name}")
       expect looks.get_or_insert(mood, look) == look
