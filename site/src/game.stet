@@ -23,7 +23,7 @@ pub var pose = Pose {}
 live saved = storage.slot("progress", Progress {})
 
 pub live progress = @saved.value
-pub live seconds_taken: Size = @survey.seconds.to_int_clamped(0, 1_000_000)
+pub live seconds_taken: Size = @survey.clock()
 pub live held_rope = @survey.runner.tether.rope
 
 // The master's fields are shown as soon as she has finished, and the player's once they're judged.

@@ -19,6 +19,12 @@ const longest_step = 0.01
 // A recorded distance as she has to measure it, which is from her own stake, right or wrong.
 pub data Measure { key post: Size, knots: Knots, ring: Ring }
 
+// A reading of the clock, in whole seconds.
+pub type Seconds = Int where 0 <= it <= 1_000_000
+
+// Where a stake stands, and when it last went in.
+pub data Stake { spot: Spot, seconds: Seconds }
+
 pub type Survey {
   pub readonly estate: Frozen<Estate>,
   pub readonly runner: Runner,
@@ -29,6 +35,9 @@ pub type Survey {
   // wait since her last stake, which is forgiven unless she pulls that up.
   pub readonly elapsed: F64 = 0.0,
   pub readonly seconds: F64 = 0.0,
+
+  // When each standing stake went in.
+  pub readonly times: List<Seconds> = [],
 
   // The post that she has been sent to hook, until she gets there.
   pub readonly errand: Size? = none,
@@ -57,6 +66,14 @@ pub fn Survey.new(take estate: Estate) -> Survey {
 pub fn Survey.stake_count(self) -> Int { @posts.size - @estate.record.stone_count }
 pub fn Survey.is_complete(self) -> Bool { @posts.size == @estate.record.landmarks.size }
 pub fn Survey.hooked_post(self) -> Size? { @posts.find(try @runner.tether.rope?.anchor) }
+pub fn Survey.clock(self) -> Seconds { @seconds.to_int_clamped(0, 1_000_000) }
+
+pub fn Survey.stakes(self) -> List<Stake> {
+  List.filled_by(@times.size, i => Stake {
+    spot: @posts[@estate.record.stone_count + i],
+    seconds: @times[i],
+  })
+}
 
 // The distances that identify the next corner.
 pub fn Survey.measures(self) -> List<Measure> {
@@ -140,6 +157,7 @@ pub fn Survey.drop_stake(edit self) {
 
   if not @can_stake() { return }
   @posts.push(@runner.tether.spot)
+  @times.push(@clock())
   @runner = Runner { tether: Tether(@runner.tether.spot) }
   @errand = none
 }
@@ -153,6 +171,7 @@ pub fn Survey.pull_stake(edit self) {
   if @hooked_post() == last { @runner.tether.let_go() }
   if @errand == last { @errand = none }
   @posts.truncate(last)
+  @times.truncate(@stake_count())
   @seconds = @elapsed
 }
 

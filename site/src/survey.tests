@@ -77,6 +77,26 @@ test "a stake that's dropped only to be pulled up again buys no time" {
   expect survey.is_complete() and survey.seconds == 10.0
 }
 
+// Abu's first flood, with stake 1 in at 12.9 seconds, and stake 2 at 20 and again at 31.2.
+fn survey_of_abu() -> Survey {
+  var survey = Survey(flood.recede(:abu, 3))
+  survey.advance(:along(Vector { x: 1.0 }), 12.9)
+  stake_at(edit survey, 5.0, 14.0)
+  survey.advance(:coast, 7.1)
+  stake_at(edit survey, 20.0, 9.0)
+  survey.advance(:coast, 5.0)
+  survey.pull_stake()
+  survey.advance(:coast, 6.2)
+  stake_at(edit survey, 13.0, 12.6)
+  survey.advance(:coast, 9.0)
+  survey
+}
+
+test "a stake has the clock's whole seconds from when it last went in" {
+  expect survey_of_abu().stakes()
+    == [Stake { spot: at(5.0, 14.0), seconds: 12 }, Stake { spot: at(13.0, 12.6), seconds: 31 }]
+}
+
 // Hauls in and pays out while she runs in circles, which leaves a scratch at nearly every knot.
 fn scribble(edit survey: Survey, post: Size) {
   survey.send_to(post)
@@ -134,6 +154,21 @@ test "whatever she does, the clock has every second before her last stake" (move
     if move is :run(_) | :rest | :brake { passed += 1.0 }
     if survey.stake_count() > stakes { at_last_stake = passed }
     expect survey.seconds == if survey.is_complete() { at_last_stake } else { passed }
+  }
+}
+
+test "whatever she does, each standing stake keeps its place and time" (moves: List<Move>) {
+  var survey = Survey(two_fields()), passed = 1, stakes = List<Stake>()
+  survey.advance(:along(Vector { x: 1.0 }), 1.5)
+  for move in moves {
+    if move == :stake and survey.can_stake() {
+      stakes.push(Stake { spot: survey.runner.tether.spot, seconds: passed })
+    }
+
+    if move == :pull { _ = stakes.pop() }
+    if move is :run(_) | :rest | :brake { passed += 1 }
+    make(edit survey, move)
+    expect survey.stakes() == stakes
   }
 }
 
