@@ -28,7 +28,7 @@ view Page() {
         on.click={if game.phase == :watching { game.take_the_rope() }}
       >
         <Board/>
-        if game.phase is :judged(_, _) { <Legend/> } else { <Dock/> }
+        if game.phase is :judged(_) { <Legend/> } else { <Dock/> }
       </div>
     </main>
     <aside>
@@ -39,8 +39,8 @@ view Page() {
           <Sundial seconds={game.seconds_taken} daylight={game.village.daylight}/>
           <Help village={game.village}/>
         }
-        :judged(verdict, score) => {
-          <Hearings verdict={verdict} score={score} village={game.village}/>
+        :judged(finish) => {
+          <Hearings finish={finish} flood={game.current_flood}/>
           <Onward/>
         }
       }

@@ -23,6 +23,13 @@ pub data Field { corners: List<Size> }
 
 pub data Estate { record: Record, fields: List<Field>, hazards: Hazards = Hazards {} }
 
+pub type FloodNumber = Int where 0 <= it <= 999_999_999
+
+// This is all that it takes to bring the same fields back.
+pub data Flood { village: Village, number: FloodNumber }
+
+pub fn Flood.estate(self) -> Estate { recede(@village, @number) }
+
 // The same seed always gives the same estate.
 pub fn recede(village: Village, seed: Int) -> Estate {
   var rng = random.new(seed)

@@ -53,3 +53,17 @@ test "the fields fit together, and a stake can go on every corner" (seed: u32) {
     }
   }
 }
+
+// A link holds only a flood's number, so other fields for the same number would spoil old links.
+test "a flood's number keeps its fields" {
+  expect Flood { village: :abu, number: 3 }.estate().record.landmarks[4..].map(mark => mark.spot)
+    == [Spot { x: 50220, y: 138616 }, Spot { x: 130180, y: 136076 }]
+  sums = Village.all.map(village => [0, village.seed, 999_999_999].map(number => {
+    Flood { village, number }.estate().record.landmarks.sum(mark => mark.spot.x + 2 * mark.spot.y)
+  }))
+
+  expect sums == [
+    [1915070, 1830861, 1848758], [2483010, 2438191, 2511698], [2786835, 2825542, 2836121],
+    [3836185, 3676755, 3709617], [4541909, 4593629, 4673915],
+  ]
+}

@@ -2,10 +2,11 @@
 import router
 import storage
 import widgets/dialog
-import ./flood
+import ./finish { Finish }
+import ./flood { Flood, FloodNumber }
 import ./master
 import ./pose { Pose }
-import ./progress { Progress, Score }
+import ./progress { Progress }
 import ./steering
 import ./survey { Survey }
 import ./verdict { Verdict }
@@ -13,22 +14,26 @@ import ./village { Village }
 
 const leaving_question = "Leave this survey unfinished?"
 
-pub type Phase = watching | surveying | judged(Verdict, Score)
+// The master shows her skill on other fields than the player will get.
+const opening_flood = Flood { village: :abu, number: 144 }
+
+pub type Phase = watching | surveying | judged(Finish)
 
 pub var phase = Phase.watching
-pub var village = Village.abu
+pub var current_flood = opening_flood
 pub var survey = opening_scene()
 pub var pose = Pose {}
 
 live saved = storage.slot("progress", Progress {})
 
+pub live village = @current_flood.village
 pub live progress = @saved.value
 pub live seconds_taken: Size = @survey.clock()
 pub live held_rope = @survey.runner.tether.rope
 
 // The master's fields are shown as soon as she has finished, and the player's once they're judged.
 pub live shown_verdict: Verdict? = match @phase {
-  :judged(verdict, _) => verdict
+  :judged(finished) => finished.verdict
   :watching if @is_complete => Verdict(@estate, @posts)
   else => none
 }
@@ -42,8 +47,8 @@ live is_complete = @survey.is_complete()
 live has_work =
   @phase == :surveying and (@survey.stake_count() > 0 or not @survey.grooves.all.is_empty())
 
-// The page opens with the master in mid-swing, on other fields than the player will get.
-fn opening_scene() -> Survey { master.survey_for(flood.recede(:abu, 144), 9.0) }
+// The page opens with the master in mid-swing.
+fn opening_scene() -> Survey { master.survey_for(opening_flood.estate(), 9.0) }
 
 pub fn take_the_rope() { start(@progress.next_village()) }
 
@@ -68,17 +73,18 @@ task guard_work {
 
 // Once a verdict has given a village's corners away, each visit brings a new flood.
 pub fn start(chosen: Village) {
-  @village = chosen
-  lay_out_land(if @progress.best(chosen) is none { chosen.seed } else { random_seed() })
+  number = if @progress.best(chosen) is none { chosen.seed } else { random_number() }
+  lay_out_land(Flood { village: chosen, number })
   steering.release_all()
   @phase = :surveying
   Window.focus("map")
 }
 
-fn random_seed() -> Int { Random.below(1_000_000_000) }
+fn random_number() -> FloodNumber { Random.below(1_000_000_000) }
 
-fn lay_out_land(seed: Int) {
-  @survey = Survey(flood.recede(@village, seed))
+fn lay_out_land(chosen: Flood) {
+  @current_flood = chosen
+  @survey = Survey(chosen.estate())
   @pose = Pose {}
 }
 
@@ -107,14 +113,14 @@ action settle() {
 }
 
 fn call_farmers() {
-  verdict = Verdict(@survey.estate, @survey.posts)
-  (surveyed, score) = (@village, Score { scarabs: verdict.scarabs(), seconds: @seconds_taken })
-  @phase = :judged(verdict, score)
+  finished = Finish(@survey.estate, @survey.stakes())
+  (surveyed, score) = (@village, finished.score)
+  @phase = :judged(finished)
   @saved.change(it => it.add(surveyed, score))
 }
 
 task play {
-  run while @phase is not :judged(_, _) and not travel.running
+  run while @phase is not :judged(_) and not travel.running
 
   var last_frame = await Window.next_frame()
   loop {
@@ -137,5 +143,5 @@ task repeat_demonstration {
   run while @phase == :watching and @survey.is_complete()
 
   await sleep(6s)
-  lay_out_land(random_seed())
+  lay_out_land(Flood { village: :abu, number: random_number() })
 }

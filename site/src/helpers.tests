@@ -1,6 +1,8 @@
+import ./finish { Finish }
 import ./flood { Estate, Field }
 import ./land { Spot }
 import ./record { Clue, Landmark, Record }
+import ./survey { Stake }
 import ./vector { Vector }
 
 // The spot that's this many knots east and south of the land's corner.
@@ -23,4 +25,10 @@ pub fn two_fields() -> Estate {
   }
 
   Estate { record, fields: [Field { corners: [0, 1, 4, 3] }, Field { corners: [1, 2, 5, 4] }] }
+}
+
+// Abu's first flood, with stake 1 at (5, 14) after 12 seconds, and stake 2 as given.
+pub fn abu_finish(x: F64, y: F64, seconds: Int) -> Finish {
+  stakes = [Stake { spot: at(5.0, 14.0), seconds: 12 }, Stake { spot: at(x, y), seconds }]
+  Finish(flood.recede(:abu, 3), stakes)
 }

@@ -41,8 +41,8 @@ task follow_stakes {
 task follow_verdict {
   restart on game.phase
 
-  if game.phase is :judged(_, score) {
-    pluck(if score.scarabs >= 2 { [5, 7, 8, 10, 12, 15] } else { [6, 4, 3, -1] }, 1.2)
+  if game.phase is :judged(finish) {
+    pluck(if finish.score.scarabs >= 2 { [5, 7, 8, 10, 12, 15] } else { [6, 4, 3, -1] }, 1.2)
   }
 }
 

@@ -1,6 +1,8 @@
 hgroup { --scarab-size: 40px; outline: none; text-align: center; }
 .total, .time { font-size: 16px; line-height: 1.3; }
-ul { display: grid; flex: 1; gap: 10px; align-content: start; margin: 0; padding: 8px 0; border-block: 1px solid #6b543a55; overflow-y: auto; list-style: none; }
+.flood { font-size: 15px; line-height: 1; text-align: center; }
+.findings { flex: 1; min-height: 6em; padding: 8px 0; border-block: 1px solid #6b543a55; overflow-y: auto; }
+ul { display: grid; gap: 10px; margin: 10px 0 0; padding: 0; list-style: none; }
 li { display: grid; grid-template-columns: 46px 1fr; gap: 10px; align-items: start; }
 li div { display: grid; font-size: 16px; line-height: 1.2; }
 q { font-style: italic; }

@@ -1,9 +1,12 @@
 // The papyrus after a survey, with what everyone has to say about it.
 import ../complaint { Complaint, square_knots }
+import ../finish { Finish }
+import ../flood { Flood }
 import ../progress { Score }
 import ../verdict { Scarabs, Verdict }
 import ../village { Village }
 import ./awards { Awards }
+import ./misses { Misses }
 import ./people { Face, farmer_names, goatherd_saying, saying }
 import ./sundial { clock_time }
 
@@ -18,7 +21,16 @@ fn name_of(verdict: Verdict, person: Size) -> Text {
   if person < verdict.farmers.size { farmer_names[person] } else { "The goatherd" }
 }
 
-pub view Hearings(verdict: Verdict, score: Score, village: Village) {
+pub view Hearings(finish: Finish, flood: Flood) {
+  <Heading verdict={finish.verdict} score={finish.score} village={flood.village}/>
+  <p class="flood">"{flood.village.title}, flood {flood.number}"</p>
+  <div class="findings">
+    <Misses yours={finish.misses}/>
+    <Speeches verdict={finish.verdict}/>
+  </div>
+}
+
+view Heading(verdict: Verdict, score: Score, village: Village) {
   live shortfall = verdict.shortfall()
 
   <hgroup tabindex="-1" autofocus>
@@ -44,6 +56,9 @@ pub view Hearings(verdict: Verdict, score: Score, village: Village) {
       }
     </p>
   </hgroup>
+}
+
+view Speeches(verdict: Verdict) {
   <ul>
     for i, hearing in verdict.farmers key i {
       <Speech

@@ -60,10 +60,16 @@ test "the papyrus gives both the allowance and the mood if both are in the way" 
   ]
 }
 
-test "a stake that stands on a farmer is drawn over her face and label" {
+test "each stake's miss is listed, and one that stands on a farmer is drawn over her" {
   set_time_limit(4m)
   tab = open_iunu()
   stake_with(tab, [(6, 21.0, 4.0), (10, 4.0, 13.0)])
+  expect tab.texts(css(".flood")) == ["Iunu, flood 3"]
+  expect tab.texts(css(".misses th")) == ["Knots off", "Yours"]
+  expect tab.texts(css(".misses td:first-child")) == List.filled_by(10, i => "Stake {i + 1}")
+  expect tab.texts(css(".misses td:last-child"))
+    == ["0.0", "0.0", "0.0", "0.0", "0.0", "2.2", "0.0", "0.0", "0.0", "3.0"]
+
   wait(2s)
   merit = tab.bounding_box(css(".villagers > g:nth-child(5)"))
   expect tab.bounding_box(css(".post-14 text")).overlaps(merit)
