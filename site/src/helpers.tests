@@ -1,6 +1,8 @@
+import url
 import ./finish { Finish }
 import ./flood { Estate, Field }
 import ./land { Spot }
+import ./link { Link }
 import ./record { Clue, Landmark, Record }
 import ./survey { Stake }
 import ./vector { Vector }
@@ -31,4 +33,10 @@ pub fn two_fields() -> Estate {
 pub fn abu_finish(x: F64, y: F64, seconds: Int) -> Finish {
   stakes = [Stake { spot: at(5.0, 14.0), seconds: 12 }, Stake { spot: at(x, y), seconds }]
   Finish(flood.recede(:abu, 3), stakes)
+}
+
+// Reads the link in an address, as the page does.
+pub fn follow(address: Str) -> Link? {
+  query = try address.cut('?').1
+  link.read(url.find_param(query, "flood"), url.find_param(query, "rival"))
 }

@@ -1,4 +1,9 @@
-import ./helpers { at, two_fields }
+import ./finish { Finish }
+import ./flood { Flood, FloodNumber }
+import ./helpers { at, follow, two_fields }
+import ./link { Link }
+import ./verdict { Verdict }
+import ./village { Village }
 
 fn stake_at(edit survey: Survey, x: F64, y: F64) {
   survey.runner.tether = Tether(at(x, y))
@@ -95,6 +100,8 @@ fn survey_of_abu() -> Survey {
 test "a stake has the clock's whole seconds from when it last went in" {
   expect survey_of_abu().stakes()
     == [Stake { spot: at(5.0, 14.0), seconds: 12 }, Stake { spot: at(13.0, 12.6), seconds: 31 }]
+  expect link.challenge(Flood { village: :abu, number: 3 }, survey_of_abu().stakes())
+    == "?flood=abu-3&rival=50000-140000-12-130000-126000-31"
 }
 
 // Hauls in and pays out while she runs in circles, which leaves a scratch at nearly every knot.
@@ -170,6 +177,37 @@ test "whatever she does, each standing stake keeps its place and time" (moves: L
     make(edit survey, move)
     expect survey.stakes() == stakes
   }
+}
+
+test "whatever she does, her finished survey's link gives back its stakes and its verdict" (
+  village: Village,
+  number: FloodNumber,
+  moves: List<Move>,
+) {
+  set_time_limit(120s)
+  flood = Flood { village, number }
+  var survey = Survey(flood.estate())
+  for move in moves { make(edit survey, move) }
+
+  // Any stakes that are left go in along the land's edges, as close together as they can.
+  for step in 0..52 {
+    stake_at(edit survey, F64(step % 26) * 1.0001, F64(step / 26 * 18))
+  }
+
+  expect survey.is_complete()
+  expect follow(link.challenge(flood, survey.stakes())) == Link { flood, rival: survey.stakes() }
+  finish = Finish(flood.estate(), survey.stakes())
+  expect finish.verdict == Verdict(survey.estate, survey.posts)
+  expect finish.score.seconds == survey.clock()
+}
+
+test "a survey that takes weeks still has a link" {
+  abu = Flood { village: :abu, number: 3 }
+  var survey = survey_of_abu()
+  survey.advance(:coast, 2_000_000.0)
+  survey.pull_stake()
+  stake_at(edit survey, 13.0, 12.6)
+  expect follow(link.challenge(abu, survey.stakes()))?.rival?.last()?.seconds == 1_000_000
 }
 
 test "whatever she does, the clock starts when she first moves" (moves: List<Move>) {
