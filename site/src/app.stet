@@ -6,6 +6,7 @@ import ./sound
 import ./steering
 import ./views/board { Board }
 import ./views/dock { Dock }
+import ./views/friendly { Friendly }
 import ./views/hearings { Hearings, Legend }
 import ./views/help { Help }
 import ./views/scroll { Scroll }
@@ -36,11 +37,12 @@ view Page() {
         :watching => <Welcome/>
         :surveying => {
           <Scroll survey={game.survey}/>
+          if game.is_friendly { <Friendly/> }
           <Sundial seconds={game.seconds_taken} daylight={game.village.daylight}/>
           <Help village={game.village}/>
         }
         :judged(finish) => {
-          <Hearings finish={finish} flood={game.current_flood}/>
+          <Hearings finish={finish} flood={game.current_flood} is_friendly={game.is_friendly}/>
           <Onward/>
         }
       }

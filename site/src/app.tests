@@ -1,5 +1,5 @@
 import test_tabs { BrowserTab, becomes_true, css, open_blank_tab, open_tab, role, wait }
-import ./playing { abu, hook, is_at_rest, map, position_of, run_to, stake_and_finish, start }
+import ./playing { abu, botch, hook, is_at_rest, map, position_of, run_to, stake_and_finish, start }
 import ./vector { Vector }
 
 with test_tabs
@@ -41,16 +41,6 @@ test "a best survey is remembered, and play resumes at the next village" {
   expect tab.name_of(css("#best-nekhen")) == "0 of 3 scarabs"
   tab.click("Take the rope")
   expect tab.is_visible("Corner 1 of 4")
-}
-
-// Stakes Abu's two corners by the river, which earns nothing.
-fn botch(tab: BrowserTab) {
-  tab.press("enter")
-  tab.key_down("down")
-  wait(1s)
-  tab.key_up("down")
-  tab.press("enter")
-  wait(1s)
 }
 
 test "a poor survey leaves the bests alone, even those that another tab has just saved" {

@@ -4,9 +4,10 @@ import storage
 import widgets/dialog
 import ./finish { Finish }
 import ./flood { Flood, FloodNumber }
+import ./link
 import ./master
 import ./pose { Pose }
-import ./progress { Progress }
+import ./progress { Progress, Revealed }
 import ./steering
 import ./survey { Survey }
 import ./verdict { Verdict }
@@ -23,8 +24,12 @@ pub var phase = Phase.watching
 pub var current_flood = opening_flood
 pub var survey = opening_scene()
 pub var pose = Pose {}
+pub var is_friendly = false
+pub var rival: Finish? = none
+pub var is_link_damaged = false
 
 live saved = storage.slot("progress", Progress {})
+live revealed = storage.slot("revealed", Revealed {})
 
 pub live village = @current_flood.village
 pub live progress = @saved.value
@@ -71,10 +76,32 @@ task guard_work {
   await router.ask_before_leaving(leaving_question)
 }
 
-// Once a verdict has given a village's corners away, each visit brings a new flood.
+fn has_link() -> Bool {
+  router.query("flood") is not none or router.query("rival") is not none
+}
+
+task follow_link {
+  if not has_link() { return }
+  if link.read(router.query("flood"), router.query("rival")) is some(found) {
+    against = found.rival.map(stakes => Finish(found.flood.estate(), stakes))
+    begin(found.flood, friendly: true, against)
+  } else {
+    @is_link_damaged = true
+  }
+}
+
+// Starts an ordinary survey. Once a verdict has given the first flood's corners away, each visit
+// brings a new one.
 pub fn start(chosen: Village) {
-  number = if @progress.best(chosen) is none { chosen.seed } else { random_number() }
-  lay_out_land(Flood { village: chosen, number })
+  if has_link() { router.replace("/") }
+  is_first = @progress.best(chosen) is none and not @revealed.value.has(chosen)
+  begin(Flood { village: chosen, number: if is_first { chosen.seed } else { random_number() } })
+}
+
+fn begin(chosen: Flood, friendly: Bool = false, take against: Finish? = none) {
+  lay_out_land(chosen)
+  @is_friendly = friendly
+  @rival = against
   steering.release_all()
   @phase = :surveying
   Window.focus("map")
@@ -114,9 +141,13 @@ action settle() {
 
 fn call_farmers() {
   finished = Finish(@survey.estate, @survey.stakes())
-  (surveyed, score) = (@village, finished.score)
+  (surveyed, score) = (@current_flood, finished.score)
   @phase = :judged(finished)
-  @saved.change(it => it.add(surveyed, score))
+  if @is_friendly {
+    @revealed.change(it => it.add(surveyed))
+  } else {
+    @saved.change(it => it.add(surveyed.village, score))
+  }
 }
 
 task play {

@@ -10,10 +10,18 @@ pub fn abu() -> List<Vector> {
   flood.recede(:abu, 3).record.landmarks.map(landmark => landmark.spot.position())
 }
 
+// A rival of two scarabs in 0:31, with stakes at (5, 14) and (13, 12.6).
+pub const the_link = "/?flood=abu-3&rival=50000-140000-12-130000-126000-31"
+
 // She skids the same at any frame rate, and fewer frames are quicker to test.
-pub fn start() -> BrowserTab {
-  tab = open_tab("/")
+pub fn open(address: Str) -> BrowserTab {
+  tab = open_tab(address)
   tab.set_frame_rate(10)
+  tab
+}
+
+pub fn start() -> BrowserTab {
+  tab = open("/")
   tab.click("Take the rope")
   tab
 }
@@ -85,6 +93,16 @@ pub fn stake_and_finish(tab: BrowserTab, stakes: [Vector]) {
 
   wait(1s)
   tab.click("Call farmers")
+}
+
+// Stakes Abu's two corners by the river, which earns nothing.
+pub fn botch(tab: BrowserTab) {
+  tab.press("enter")
+  tab.key_down("down")
+  wait(1s)
+  tab.key_up("down")
+  tab.press("enter")
+  wait(1s)
 }
 
 // Surveys Iunu so unevenly that its eight farmers lose different amounts, and feel every mood.

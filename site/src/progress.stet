@@ -1,5 +1,6 @@
 // The player's best survey of each village, which the browser keeps.
 import json { Json }
+import ./flood { Flood }
 import ./verdict { Scarabs }
 import ./village { Village }
 
@@ -55,6 +56,19 @@ spec fn beats(one: Score, other: Score) -> Bool {
 
 pub fn Progress.next_village(self) -> Village {
   Village.all.first_where(village => (@best(village)?.scarabs else 0) == 0) else :abu
+}
+
+// The villages whose first flood has had a verdict in a friendly. It's saved apart from the bests,
+// so that a friendly never writes to those.
+pub data Revealed { villages: List<Text> = [] }
+pub Revealed is Json
+
+pub fn Revealed.has(self, village: Village) -> Bool { @villages.has(village.name) }
+
+pub fn Revealed.add(edit self, judged: Flood) {
+  if judged.number == judged.village.seed and not @has(judged.village) {
+    @villages.push(judged.village.name)
+  }
 }
 
 test "the sun takes three scarabs, and the last second of daylight is in time" {

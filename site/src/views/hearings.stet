@@ -21,9 +21,12 @@ fn name_of(verdict: Verdict, person: Size) -> Text {
   if person < verdict.farmers.size { farmer_names[person] } else { "The goatherd" }
 }
 
-pub view Hearings(finish: Finish, flood: Flood) {
+pub view Hearings(finish: Finish, flood: Flood, is_friendly: Bool) {
   <Heading verdict={finish.verdict} score={finish.score} village={flood.village}/>
-  <p class="flood">"{flood.village.title}, flood {flood.number}"</p>
+  <p class="flood">
+    "{flood.village.title}, flood {flood.number}"
+    if is_friendly { ", a friendly" }
+  </p>
   <div class="findings">
     <Misses yours={finish.misses}/>
     <Speeches verdict={finish.verdict}/>

@@ -14,6 +14,9 @@ pub view Welcome() {
     <li><strong>"Stake"</strong> " the spot where arcs cross."</li>
   </ol>
   <button class="primary" autofocus on.click={game.take_the_rope()}>"Take the rope"</button>
+  if game.is_link_damaged {
+    <p class="damaged" role="alert">"That link is damaged, so its survey can't be opened."</p>
+  }
   if not game.survey.is_complete() {
     <section>
       <p>"Watch the master find a corner:"</p>
