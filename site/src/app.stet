@@ -37,7 +37,7 @@ view Page() {
         :watching => <Welcome/>
         :surveying => {
           <Scroll survey={game.survey}/>
-          if game.is_friendly { <Friendly/> }
+          if game.is_friendly { <Friendly race={game.race_so_far}/> }
           <Sundial seconds={game.seconds_taken} daylight={game.village.daylight}/>
           <Help village={game.village}/>
         }

@@ -1,0 +1,86 @@
+import test_tabs { BoundingBox, BrowserTab, css, wait }
+import ../playing { open, run_to, the_link }
+
+with test_tabs
+
+// Starts the clock, and leaves it halfway through its first second.
+fn set_off(tab: BrowserTab) {
+  wait(1s)
+  tab.key_down("right")
+  wait(500ms)
+  tab.key_up("right")
+}
+
+fn race_lines(tab: BrowserTab) -> List<Text> {
+  tab.texts(css(".friendly p")).filter(line => not line.is_empty())
+}
+
+test "the race follows the clock, and her latest standing stake" {
+  set_time_limit(3m)
+  tab = open(the_link)
+  against = "A friendly against two scarabs in 0:31."
+  expect race_lines(tab) == [against, "By 0:00 the rival had 0 stakes in."]
+  set_off(tab)
+  wait(9s)
+  tab.click("Drop stake")
+  expect race_lines(tab)[1..]
+    == ["By 0:09 the rival had 0 stakes in.", "Your stake 1 was 3 seconds ahead."]
+  wait(2s)
+  tab.press("z")
+  expect race_lines(tab) == [against, "By 0:11 the rival had 0 stakes in."]
+  wait(1s)
+  tab.click("Drop stake")
+  expect race_lines(tab)[1..] == ["By 0:12 the rival had 1 stake in.", "Your stake 1 was level."]
+  tab.press("z")
+  wait(2s)
+  tab.click("Drop stake")
+  tab.key_down("down")
+  wait(16s)
+  expect race_lines(tab)[1..]
+    == ["By 0:30 the rival had 1 stake in.", "Your stake 1 was 2 seconds behind."]
+  wait(1s)
+  expect race_lines(tab)[1] == "By 0:31 the rival had 2 stakes in."
+  wait(1s)
+  tab.click("Drop stake")
+  wait(5s)
+  expect race_lines(tab)
+    == [against, "By 0:32 the rival had 2 stakes in.", "Your stake 2 was 1 second behind."]
+  tab.press("z")
+  expect race_lines(tab)[1..]
+    == ["By 0:37 the rival had 2 stakes in.", "Your stake 1 was 2 seconds behind."]
+}
+
+// All the words on the page, and where everything on the map and the papyrus is drawn.
+data Look { screen: Text, words: List<Text>, boxes: List<BoundingBox> }
+
+fn look_at(tab: BrowserTab) -> Look {
+  everything = css("#map *, aside :not(.keys-only)")
+  Look {
+    screen: tab.screen().replace(tab.address(), ""),
+    words: tab.texts(everything),
+    boxes: tab.bounding_boxes(everything),
+  }
+}
+
+test "until the farmers are called, rivals who staked other places look just the same" {
+  set_time_limit(3m)
+  looks = [the_link, the_link.replace("126000", "128000")].map(address => {
+    tab = open(address)
+    tab.set_reduced_motion(true)
+    var seen: List<Look> = [look_at(tab)]
+    set_off(tab)
+    for (x, y) in [(5.0, 14.0), (13.0, 12.6)] {
+      wait(10s)
+      run_to(tab, x, y)
+      seen.push(look_at(tab))
+      tab.click("Drop stake")
+      seen.push(look_at(tab))
+    }
+
+    expect race_lines(tab)[1] == "By 0:32 the rival had 2 stakes in."
+    tab.close()
+    seen
+  })
+
+  expect looks[0] == looks[1]
+}
