@@ -13,6 +13,7 @@
   --lapis: #1d5c8f;
   --malachite: #3f8f5f;
   --flax: #f1dca6;
+  --rival: #3fdcff;
   --skin: #c9803f;
   --font-sans: "Iowan Old Style", "Palatino Linotype", Palatino, Georgia, "Liberation Serif", serif;
   --font-heading: var(--font-sans);

@@ -29,7 +29,11 @@ view Page() {
         on.click={if game.phase == :watching { game.take_the_rope() }}
       >
         <Board/>
-        if game.phase is :judged(_) { <Legend/> } else { <Dock/> }
+        if game.phase is :judged(_) {
+          <Legend has_rival={game.rival is not none}/>
+        } else {
+          <Dock/>
+        }
       </div>
     </main>
     <aside>
@@ -42,7 +46,12 @@ view Page() {
           <Help village={game.village}/>
         }
         :judged(finish) => {
-          <Hearings finish={finish} flood={game.current_flood} is_friendly={game.is_friendly}/>
+          <Hearings
+            finish={finish}
+            rival={game.rival}
+            flood={game.current_flood}
+            is_friendly={game.is_friendly}
+          />
           <Onward/>
         }
       }

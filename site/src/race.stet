@@ -22,3 +22,17 @@ pub fn Race.new(rival: Finish, her_times: [Seconds], clock: Seconds) -> Race {
       .map(hers => Lead { stake: latest, seconds: rival.stakes[latest - 1].seconds - hers }),
   }
 }
+
+// What a challenge is decided on, in order.
+pub type Count = scarabs | time | ground
+pub type Outcome = won(Count) | lost(Count) | drawn
+
+pub fn outcome(hers: Finish, rival: Finish) -> Outcome {
+  margins = [
+    (Count.scarabs, hers.score.scarabs - rival.score.scarabs),
+    (Count.time, rival.score.seconds - hers.score.seconds),
+    (Count.ground, rival.verdict.total_lost() - hers.verdict.total_lost()),
+  ]
+  (count, margin) = margins.first_where(pair => pair.1 != 0) else return :drawn
+  if margin > 0 { :won(count) } else { :lost(count) }
+}

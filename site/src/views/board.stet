@@ -38,7 +38,7 @@ pub view Board() {
     >
       if game.shown_verdict is some(verdict) {
         <Grooves survey={game.survey}/>
-        <Fields verdict={verdict}/>
+        <Fields verdict={verdict} rival={game.rival}/>
         <g class="villagers"><Villagers verdict={verdict}/></g>
         // The posts come last, so that no face or label can hide a stake.
         <Posts/>

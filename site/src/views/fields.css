@@ -16,6 +16,15 @@ pattern path { fill: none; stroke: #ffffff38; stroke-width: 0.07; stroke-linecap
   animation: string 1s 0.4s backwards;
 }
 
+/* It's wider than her own line, so that both show where they agree. */
+.rival-fields {
+  fill: none;
+  stroke: var(--rival);
+  stroke-width: calc(0.14px * var(--figure-scale));
+  stroke-dasharray: 0.25 0.35;
+  animation: appear 0.5s 1.2s backwards;
+}
+
 .villager { animation: appear 0.4s 1.3s backwards; }
 .villager rect { fill: var(--papyrus); }
 text { fill: var(--ink); font-size: 14px; text-anchor: middle; }

@@ -1,5 +1,6 @@
 // The staked fields, drawn over the true ones, with each farmer standing in their own.
 import ../complaint { square_knots }
+import ../finish { Finish }
 import ../land
 import ../polygon { Polygon }
 import ../vector { Vector }
@@ -7,7 +8,7 @@ import ../verdict { Hearing, Verdict }
 import ./drawing { points, stand_at }
 import ./people { Face, farmer_names }
 
-pub view Fields(verdict: Verdict) {
+pub view Fields(verdict: Verdict, rival: Finish?) {
   for i, field in verdict.true_fields key i {
     <pattern
       id="crop-{i}"
@@ -24,6 +25,9 @@ pub view Fields(verdict: Verdict) {
   }
   for i, hearing in verdict.farmers + [verdict.goatherd] key i {
     <path class="lost-ground lost-{i}" d={outlines(hearing.lost_ground)}/>
+  }
+  if rival is some(against) {
+    <path class="rival-fields" d={outlines(against.verdict.staked_fields)}/>
   }
   for i, field in verdict.staked_fields key i {
     <polygon class="staked-field" pathLength="1" points={points(field.corners)}/>

@@ -1,5 +1,6 @@
 import test_tabs { BoundingBox, BrowserTab, css, wait }
-import ../playing { open, run_to, the_link }
+import ../playing { abu, corners_in, drawn, open, run_to, the_link }
+import ../vector { Vector }
 
 with test_tabs
 
@@ -83,4 +84,55 @@ test "until the farmers are called, rivals who staked other places look just the
   })
 
   expect looks[0] == looks[1]
+}
+
+// Puts stake 1 at (5, 14) at 0:06, and stake 2 at (13, y) at this second, and calls the farmers.
+fn finish_at(tab: BrowserTab, y: F64, second: Int) {
+  set_off(tab)
+  run_to(tab, 5.0, 14.0)
+  tab.click("Drop stake")
+  run_to(tab, 13.0, y)
+  wait(1s * (second - 12))
+  tab.click("Drop stake")
+  wait(1s)
+  tab.click("Call farmers")
+}
+
+test "the papyrus says who won, and on which count" {
+  set_time_limit(3m)
+  (y, second, words) = each(
+    (12.8, 32, "The rival wins on time."),
+    (12.8, 31, "You win on ground lost."),
+    (12.6, 31, "It's a draw."),
+    (12.5, 30, "You win on time."),
+    (12.5, 31, "The rival wins on ground lost."),
+    (10.0, 12, "The rival wins on scarabs."),
+  )
+  tab = open(the_link)
+  finish_at(tab, y, second)
+  expect tab.texts(css(".time, .winner")) == ["It took 0:{second}.", words]
+}
+
+test "the verdict sets the rival's figures and boundaries beside hers, and the farmers speak of hers" {
+  set_time_limit(3m)
+  tab = open(the_link)
+  expect tab.count(css(".rival-fields")) == 0
+  finish_at(tab, 13.6, 50)
+  expect tab.name_of(css("aside .scarabs")) == "3 of 3 scarabs, and the sun"
+  expect tab.texts(css(".winner, .winner + p"))
+    == ["You win on scarabs.", "The rival earned two scarabs in 0:31, with 8.3 lost."]
+  expect tab.texts(css(".misses :is(th, td)"))
+    == ["Knots off", "Yours", "Rival's", "Stake 1", "0.1", "0.1", "Stake 2", "0.0", "1.0"]
+  expect tab.texts(css(".mood"))
+    == ["Nebet is delighted", "Paneb is delighted", "The goatherd is delighted"]
+  expect tab.texts(css(".legend span"))
+    == ["The true fields", "Your boundaries", "The rival's boundaries", "Ground lost"]
+
+  [sun, water, ankh, eye, _, _] = abu() else panic("Abu has six landmarks")
+  (west, middle) = (Vector { x: 5.0, y: 14.0 }, Vector { x: 13.0, y: 12.6 })
+  outline = corners_in(drawn(tab, ".rival-fields", "d"))
+  expect outline.size == 8
+  for i, corner in [eye, ankh, middle, west, ankh, sun, water, middle] {
+    expect outline[i].distance_to(corner) < 0.001
+  }
 }

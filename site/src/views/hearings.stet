@@ -6,6 +6,7 @@ import ../progress { Score }
 import ../verdict { Scarabs, Verdict }
 import ../village { Village }
 import ./awards { Awards }
+import ./friendly { Winner }
 import ./misses { Misses }
 import ./people { Face, farmer_names, goatherd_saying, saying }
 import ./sundial { clock_time }
@@ -21,14 +22,15 @@ fn name_of(verdict: Verdict, person: Size) -> Text {
   if person < verdict.farmers.size { farmer_names[person] } else { "The goatherd" }
 }
 
-pub view Hearings(finish: Finish, flood: Flood, is_friendly: Bool) {
+pub view Hearings(finish: Finish, rival: Finish?, flood: Flood, is_friendly: Bool) {
   <Heading verdict={finish.verdict} score={finish.score} village={flood.village}/>
   <p class="flood">
     "{flood.village.title}, flood {flood.number}"
     if is_friendly { ", a friendly" }
   </p>
   <div class="findings">
-    <Misses yours={finish.misses}/>
+    if rival is some(against) { <Winner hers={finish} rival={against}/> }
+    <Misses hers={finish} rival={rival}/>
     <Speeches verdict={finish.verdict}/>
   </div>
 }
@@ -95,10 +97,11 @@ view Speech(name: Str, person: Size, complaint: Complaint, words: Str) {
   </li>
 }
 
-pub view Legend() {
+pub view Legend(has_rival: Bool) {
   <p class="legend">
     <span class="true">"The true fields"</span>
     <span class="staked">"Your boundaries"</span>
+    if has_rival { <span class="rival">"The rival's boundaries"</span> }
     <span class="lost">"Ground lost"</span>
   </p>
 }
