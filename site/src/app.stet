@@ -5,6 +5,7 @@ import ./game
 import ./sound
 import ./steering
 import ./views/board { Board }
+import ./views/challenge { Challenge }
 import ./views/dock { Dock }
 import ./views/friendly { Friendly }
 import ./views/hearings { Hearings, Legend }
@@ -52,6 +53,7 @@ view Page() {
             flood={game.current_flood}
             is_friendly={game.is_friendly}
           />
+          <Challenge finish={finish}/>
           <Onward/>
         }
       }

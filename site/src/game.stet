@@ -100,6 +100,11 @@ pub fn start(chosen: Village) {
   begin(Flood { village: chosen, number: if is_first { chosen.seed } else { random_number() } })
 }
 
+pub fn rematch() {
+  :judged(finished) = @phase else return
+  begin(@current_flood, friendly: true, @rival else finished)
+}
+
 fn begin(chosen: Flood, friendly: Bool = false, take against: Finish? = none) {
   lay_out_land(chosen)
   @is_friendly = friendly

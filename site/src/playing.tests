@@ -46,6 +46,14 @@ pub fn run_to(tab: BrowserTab, x: F64, y: F64) {
   tab.pointer_up()
 }
 
+// Starts the clock, and leaves it halfway through its first second.
+pub fn set_off(tab: BrowserTab) {
+  wait(1s)
+  tab.key_down("right")
+  wait(500ms)
+  tab.key_up("right")
+}
+
 pub fn is_at_rest(tab: BrowserTab) -> Bool {
   before = surveyor(tab)
   wait(200ms)

@@ -1,2 +1,2 @@
 .friendly { padding: 8px 12px; border-left: 4px solid var(--lapis); background: #1d5c8f14; font-size: 15px; font-variant-numeric: tabular-nums; line-height: 1.35; }
-.winner { display: block; font-size: 19px; }
+.winner { display: block; font-size: 17px; }

@@ -1,16 +1,8 @@
 import test_tabs { BoundingBox, BrowserTab, css, wait }
-import ../playing { abu, corners_in, drawn, open, run_to, the_link }
+import ../playing { abu, corners_in, drawn, open, run_to, set_off, the_link }
 import ../vector { Vector }
 
 with test_tabs
-
-// Starts the clock, and leaves it halfway through its first second.
-fn set_off(tab: BrowserTab) {
-  wait(1s)
-  tab.key_down("right")
-  wait(500ms)
-  tab.key_up("right")
-}
 
 fn race_lines(tab: BrowserTab) -> List<Text> {
   tab.texts(css(".friendly p")).filter(line => not line.is_empty())
