@@ -54,3 +54,11 @@ aside :global(hgroup p) { color: var(--faded-ink); font-style: italic; }
   header { grid-column: 2; }
   h1 { font-size: 14px; letter-spacing: 0.04em; }
 }
+
+/* In a short window the papyrus is written smaller, so that the advice and the race are in view. */
+@media (min-width: 560px) and (orientation: landscape) and (max-height: 590px) {
+  header { row-gap: 0; }
+  .sound { padding-block: 4px; }
+  aside { gap: 5px; padding: 14px 8px 10px; }
+  aside :global(h2) { font-size: 19px; }
+}

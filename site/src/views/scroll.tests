@@ -1,4 +1,4 @@
-import test_tabs { becomes_true, css }
+import test_tabs { BrowserTab, becomes_true, css, open_blank_tab, wait }
 import ../flood
 import ../playing { drawn, position_of, start }
 
@@ -54,4 +54,41 @@ test "all of Iunu's distances are shown, each on the landmark that it was measur
   }
 
   expect tab.is_visible("Every corner is staked")
+}
+
+fn expect_in_view(tab: BrowserTab, selector: Str) {
+  box = tab.bounding_box(css(selector))
+  expect box.y >= 0.0 and box.y + box.height <= 375.0 and box.x + box.width <= 667.0
+}
+
+test "at 667 by 375 the advice and the race can be read without scrolling, even at their longest" {
+  set_time_limit(3m)
+  corners = flood.recede(:iunu, 3).record.landmarks[5..]
+  rival = corners.map(corner => "{corner.spot.x}-{corner.spot.y}-1000000").join("-")
+  tab = open_blank_tab()
+  tab.resize(667, 375)
+  tab.visit("/?flood=iunu-3&rival={rival}")
+  tab.set_frame_rate(10)
+  var has_seen_longest = false
+  for _ in corners {
+    for part in [".advice", ".friendly", "#map", ".dock"] { expect_in_view(tab, part) }
+    if tab.count(css(".measures li")) == 3 and tab.has_text(css(".advice"), "don't agree") {
+      has_seen_longest = true
+    }
+
+    tab.key_down("right")
+    expect becomes_true(10s, () => tab.is_enabled("Drop stake"))
+    tab.press("enter")
+    tab.key_up("right")
+  }
+
+  expect has_seen_longest
+  for part in [".advice", ".friendly"] { expect_in_view(tab, part) }
+
+  // These buttons are far down the verdict.
+  wait(1s)
+  tab.click("Call farmers")
+  tab.click("Challenge a friend")
+  tab.click(each("Rematch", "Flood it again"))
+  for part in ["aside h2", ".advice", "#map", ".dock"] { expect_in_view(tab, part) }
 }
