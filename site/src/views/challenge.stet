@@ -16,6 +16,7 @@ pub view Challenge(finish: Finish) {
     @notice = ""
     was_copied = await Clipboard.write(@address)
     @notice = if was_copied { "The link is copied." } else { "Copy this link, and send it." }
+    Window.scroll_into_view("link")
   }
 
   <section>
@@ -25,7 +26,7 @@ pub view Challenge(finish: Finish) {
     </div>
     <p role="status">{@notice}</p>
     if not @address.is_empty() {
-      <textarea readonly aria-label="Your link" value={@address}></textarea>
+      <textarea id="link" readonly aria-label="Your link" value={@address}></textarea>
     }
   </section>
 }

@@ -89,6 +89,7 @@ test "at 667 by 375 the advice and the race can be read without scrolling, even 
   wait(1s)
   tab.click("Call farmers")
   tab.click("Challenge a friend")
+  expect_in_view(tab, "#link")
   tab.click(each("Rematch", "Flood it again"))
   for part in ["aside h2", ".advice", "#map", ".dock"] { expect_in_view(tab, part) }
 }
