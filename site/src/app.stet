@@ -2,6 +2,7 @@ import icons { Icon }
 import widgets/dialog
 import widgets/tooltips
 import ./game
+import ./progress { Progress }
 import ./sound
 import ./steering
 import ./views/board { Board }
@@ -14,6 +15,9 @@ import ./views/scroll { Scroll }
 import ./views/sundial { Sundial }
 import ./views/villages { Onward, Villages }
 import ./views/welcome { Welcome }
+
+// A friendly never changes a saved best, since save_best can't be called during one.
+claim never uses Progress.add except [game.save_best]
 
 view Page() {
   <div class="game light" on.keydown={press(event)} on.keyup={steering.release_key(event)}>

@@ -7,7 +7,7 @@ import ./flood { Flood, FloodNumber }
 import ./link
 import ./master
 import ./pose { Pose }
-import ./progress { Progress, Revealed }
+import ./progress { Progress, Revealed, Score }
 import ./race { Race }
 import ./steering
 import ./survey { Survey }
@@ -148,13 +148,20 @@ action settle() {
 
 fn call_farmers() {
   finished = Finish(@survey.estate, @survey.stakes())
-  (surveyed, score) = (@current_flood, finished.score)
+  surveyed = @current_flood
   @phase = :judged(finished)
   if @is_friendly {
     @revealed.change(it => it.add(surveyed))
   } else {
-    @saved.change(it => it.add(surveyed.village, score))
+    save_best(surveyed.village, finished.score)
   }
+}
+
+// app.stet claims that nothing else adds to the bests.
+pub fn save_best(surveyed: Village, score: Score) {
+  proved require not @is_friendly
+
+  @saved.change(it => it.add(surveyed, score))
 }
 
 task play {

@@ -3,7 +3,7 @@
 import ./flood { Flood, FloodNumber }
 import ./land { Spot, X, Y, knot }
 import ./record { Record }
-import ./survey { Seconds, Stake }
+import ./survey { Seconds, Stake, is_finished }
 import ./village { Village }
 
 pub data Link { flood: Flood, rival: List<Stake>? }
@@ -16,11 +16,60 @@ pub fn challenge(flood: Flood, stakes: [Stake]) -> Text {
 fn write_flood(flood: Flood) -> Text { "{flood.village.name}-{flood.number}" }
 
 fn write_stakes(stakes: [Stake]) -> Text {
-  stakes.map(stake => "{stake.spot.x}-{stake.spot.y}-{stake.seconds}").join("-")
+  claim if stakes.size > 0 { spells(result.parts('-'), stakes) }
+
+  var text = ""
+  for i, stake in stakes {
+    invariant if i == 0 { text == "" } else { spells(text.parts('-'), stakes[..i]) }
+
+    written = write_stake(stake)
+    proof parts_join(text, '-', written)
+    text = if i == 0 { written } else { "{text}-{written}" }
+  }
+
+  text
+}
+
+fn write_stake(stake: Stake) -> Text {
+  claim result.parts('-') == [decimal(stake.spot.x), decimal(stake.spot.y), decimal(stake.seconds)]
+
+  proof parts_join(decimal(stake.spot.x), '-', decimal(stake.spot.y))
+  proof parts_join(
+    decimal(stake.spot.x) + ['-'] + decimal(stake.spot.y),
+    '-',
+    decimal(stake.seconds),
+  )
+  "{stake.spot.x}-{stake.spot.y}-{stake.seconds}"
+}
+
+// It's the village's name, a hyphen, and the flood's number in nothing but digits.
+spec fn names(text: Str, flood: Flood) -> Bool {
+  (name, digits) = text.cut('-')
+  name == flood.village.name and digits?.parse_digits(10) == some(flood.number)
+}
+
+// The parts are three whole numbers for each stake in order, in nothing but digits.
+spec fn spells(parts: [[u8]], stakes: [Stake]) -> Bool {
+  parts.size == 3 * stakes.size
+    and (every i, stake in stakes {
+      parts[3 * i].parse_digits(10) == some(stake.spot.x)
+        and parts[3 * i + 1].parse_digits(10) == some(stake.spot.y)
+        and parts[3 * i + 2].parse_digits(10) == some(stake.seconds)
+    })
 }
 
 // Reads the values of an address's `flood` and `rival`. This is none if the link is damaged.
 pub fn read(flood_text: Str?, rival_text: Str?) -> Link? {
+  claim if result is some(link) { flood_text is some(text) and names(text, link.flood) }
+
+  // A rival is never dropped or made up, and is one that the game itself could have left.
+  claim if result is some(link) { (link.rival is none) == (rival_text is none) }
+  claim if result is some(link) and link.rival is some(stakes) {
+    rival_text is some(text)
+      and spells(text.parts('-'), stakes)
+      and is_finished(link.flood.estate().record, stakes)
+  }
+
   flood = try read_flood(try flood_text)
   written = rival_text else return Link { flood, rival: none }
   stakes = try read_stakes(written)
@@ -28,7 +77,21 @@ pub fn read(flood_text: Str?, rival_text: Str?) -> Link? {
   Link { flood, rival: stakes }
 }
 
+// Every finished survey's link is accepted, and gives back just its flood, its stakes and its
+// times.
+pub proof fn reads_back(flood: Flood, stakes: List<Stake>) {
+  require stakes.size > 0 and is_finished(flood.estate().record, stakes)
+  claim if write_stakes(stakes) returns written
+      and read(write_flood(flood), written) returns found {
+    found == Link { flood, rival: stakes }
+  }
+}
+
 fn read_flood(text: Str) -> Flood? {
+  claim every meant: Flood {
+    if text == write_flood(meant) { result == meant }
+  }
+
   (name, some(digits)) = text.cut('-') else return none
   Flood {
     village: try Village.from_name(name),
@@ -37,6 +100,11 @@ fn read_flood(text: Str) -> Flood? {
 }
 
 fn read_stakes(text: Str) -> List<Stake>? {
+  claim if result is some(found) { spells(text.parts('-'), found) }
+  claim every meant: List<Stake> {
+    if spells(text.parts('-'), meant) { result == meant }
+  }
+
   parts = text.split('-').list()
   if parts.size % 3 != 0 { return none }
   var stakes = List<Stake>()
@@ -53,6 +121,8 @@ fn read_stake(x: Str, y: Str, seconds: Str) -> Stake? {
 }
 
 fn could_finish(record: Record, stakes: [Stake]) -> Bool {
+  claim result == is_finished(record, stakes)
+
   if stakes.size != record.corner_count() { return false }
   stones = record.landmarks[..record.stone_count]
   for i, stake in stakes {

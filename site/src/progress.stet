@@ -66,6 +66,11 @@ pub Revealed is Json
 pub fn Revealed.has(self, village: Village) -> Bool { @villages.has(village.name) }
 
 pub fn Revealed.add(edit self, judged: Flood) {
+  // Only a village's first flood counts, and none is ever forgotten.
+  claim every place: Village {
+    @has(place) == (old @has(place) or judged == Flood { village: place, number: place.seed })
+  }
+
   if judged.number == judged.village.seed and not @has(judged.village) {
     @villages.push(judged.village.name)
   }

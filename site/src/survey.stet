@@ -3,6 +3,7 @@
 import ./flood { Estate }
 import ./grooves { Grooves }
 import ./land { Spot, knot }
+import ./record { Record }
 import ./ring { Ring }
 import ./rope { Knots, Rope, Tether, is_same_hold, reaches }
 import ./runner { Runner, Steering }
@@ -54,6 +55,34 @@ pub type Survey {
   claim if @errand is some(post) { post < @posts.size and @runner.tether.rope is none }
   // While there's a corner to stake, the clock has every second since her first move.
   claim if @posts.size < @estate.record.landmarks.size { identical(@seconds, @elapsed) }
+  // Each stake has a time. The times never go backward, and the last stake's is the survey's.
+  claim @times.size == @posts.size - @estate.record.stone_count
+  claim every i in 1..@times.size { @times[i - 1] <= @times[i] }
+  claim 0.0 <= @seconds <= @elapsed
+  claim if @times.last() is some(latest) {
+    latest <= whole(@seconds)
+      and (if @posts.size == @estate.record.landmarks.size { latest == whole(@seconds) })
+  }
+
+spec fn whole(seconds: F64) -> Int { seconds.to_int_clamped(0, 1_000_000) }
+
+proof fn never_turns_back(earlier: F64, later: F64) {
+  require 0.0 <= earlier <= later
+  claim whole(earlier) <= whole(later)
+}
+
+// There's a stake for each lost corner, none is within a knot of a stone or an earlier stake, and
+// their times never go backward.
+pub spec fn is_finished(record: Record, stakes: [Stake]) -> Bool {
+  stakes.size == record.landmarks.size - record.stone_count
+    and (every i, stake in stakes {
+      (every stone in 0..record.stone_count {
+        not reaches(record.landmarks[stone].spot, 1, stake.spot)
+      })
+        and (every earlier in 0..i { not reaches(stakes[earlier].spot, 1, stake.spot) })
+        and (i == 0 or stakes[i - 1].seconds <= stake.seconds)
+    })
+}
 
 pub fn Survey.new(take estate: Estate) -> Survey {
   Survey {
@@ -69,6 +98,10 @@ pub fn Survey.hooked_post(self) -> Size? { @posts.find(try @runner.tether.rope?.
 pub fn Survey.clock(self) -> Seconds { @seconds.to_int_clamped(0, 1_000_000) }
 
 pub fn Survey.stakes(self) -> List<Stake> {
+  claim result.map(stake => stake.spot) == @posts[@estate.record.stone_count..]
+  claim result.map(stake => stake.seconds) == @times
+  claim if @is_complete() { is_finished(@estate.record, result) }
+
   List.filled_by(@times.size, i => Stake {
     spot: @posts[@estate.record.stone_count + i],
     seconds: @times[i],
@@ -153,17 +186,19 @@ pub fn Survey.can_stake(self) -> Bool {
 // She drops the rope and catches hold of the stake, ready to swing from it.
 pub fn Survey.drop_stake(edit self) {
   claim @posts == if old @can_stake() { old @posts + [old @runner.tether.spot] } else { old @posts }
+  claim @times == if old @can_stake() { old @times + [old @clock()] } else { old @times }
   claim identical(@elapsed, old @elapsed)
 
   if not @can_stake() { return }
-  @posts.push(@runner.tether.spot)
   @times.push(@clock())
+  @posts.push(@runner.tether.spot)
   @runner = Runner { tether: Tether(@runner.tether.spot) }
   @errand = none
 }
 
 pub fn Survey.pull_stake(edit self) {
   claim @posts == (old @posts)[..max(old @posts.size - 1, @estate.record.stone_count)]
+  claim @times == (old @times)[..max(old @times.size - 1, 0)]
   claim identical(@elapsed, old @elapsed)
 
   if @stake_count() == 0 { return }
@@ -171,13 +206,15 @@ pub fn Survey.pull_stake(edit self) {
   if @hooked_post() == last { @runner.tether.let_go() }
   if @errand == last { @errand = none }
   @posts.truncate(last)
-  @times.truncate(@stake_count())
+  _ = @times.pop()
   @seconds = @elapsed
 }
 
 pub fn Survey.advance(edit self, steering: Steering, seconds: F64) {
+  require seconds >= 0.0
+
   // No skid, pool or hippo moves a post, takes her off her rope, or makes a locked one slip.
-  claim @posts == old @posts
+  claim @posts == old @posts and @times == old @times
   claim if old @errand is none { is_same_hold(old @runner.tether.rope, @runner.tether.rope) }
 
   // Once she has begun, nothing stops time.
@@ -189,12 +226,14 @@ pub fn Survey.advance(edit self, steering: Steering, seconds: F64) {
 
   has_begun = @elapsed > 0.0 or @runner.tether.spot != start
   if not has_begun { return }
+  proof never_turns_back(@seconds, @seconds + seconds)
   if not @is_complete() { @seconds += seconds }
   @elapsed += seconds
 }
 
 fn Survey.step(edit self, steering: Steering, seconds: F64) {
   claim @posts == old @posts and identical(@elapsed, old @elapsed)
+  claim @times == old @times
   claim if old @errand is none {
     @errand is none and is_same_hold(old @runner.tether.rope, @runner.tether.rope)
   }
