@@ -23,7 +23,6 @@ fn write_stakes(stakes: [Stake]) -> Text {
     invariant if i == 0 { text == "" } else { spells(text.parts('-'), stakes[..i]) }
 
     written = write_stake(stake)
-    proof parts_join(text, '-', written)
     text = if i == 0 { written } else { "{text}-{written}" }
   }
 
@@ -33,12 +32,6 @@ fn write_stakes(stakes: [Stake]) -> Text {
 fn write_stake(stake: Stake) -> Text {
   claim result.parts('-') == [decimal(stake.spot.x), decimal(stake.spot.y), decimal(stake.seconds)]
 
-  proof parts_join(decimal(stake.spot.x), '-', decimal(stake.spot.y))
-  proof parts_join(
-    decimal(stake.spot.x) + ['-'] + decimal(stake.spot.y),
-    '-',
-    decimal(stake.seconds),
-  )
   "{stake.spot.x}-{stake.spot.y}-{stake.seconds}"
 }
 
