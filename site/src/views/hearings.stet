@@ -30,8 +30,8 @@ pub view Hearings(finish: Finish, rival: Finish?, flood: Flood, is_friendly: Boo
   </p>
   <div class="findings">
     if rival is some(against) { <Winner hers={finish} rival={against}/> }
-    <Misses hers={finish} rival={rival}/>
     <Speeches verdict={finish.verdict}/>
+    <Misses hers={finish} rival={rival}/>
   </div>
 }
 

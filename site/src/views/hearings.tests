@@ -79,6 +79,21 @@ test "each stake's miss is listed, and one that stands on a farmer is drawn over
   expect tab.count(css(".villagers .villager")) == 9 and tab.count(css(".villagers ~ .post")) == 15
 }
 
+test "Iunu's first two speeches need no scrolling, and the stakes' misses come after the last" {
+  set_time_limit(4m)
+  tab = open_iunu()
+  tab.resize(1280, 800)
+  stake_with(tab, [(6, 21.0, 4.0), (10, 4.0, 13.0)])
+  moods = tab.texts(css(".findings li .mood"))
+  expect moods[..2] == ["Nebet is delighted", "Paneb is delighted"]
+  expect moods.last() == "The goatherd is delighted"
+
+  (shown, speeches) = (tab.bounding_box(css(".findings")), tab.bounding_boxes(css(".findings li")))
+  expect 0.0 <= shown.y <= speeches[0].y
+  expect speeches[1].y + speeches[1].height <= shown.y + shown.height <= 800.0
+  expect speeches[8].y + speeches[8].height <= tab.bounding_box(css(".misses")).y
+}
+
 test "the goatherd is named as the goatherd, however few the farmers" {
   set_time_limit(3m)
   tab = start()
