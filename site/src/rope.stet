@@ -75,6 +75,16 @@ pub fn Tether.hook(edit self, anchor: Spot) {
   }
 }
 
+// Gives her back a rope that she had, without moving her. So if she has gone beyond the knot at
+// which it was locked, it runs, and if the whole rope wouldn't reach, this does nothing.
+pub fn Tether.hook_again(edit self, former: Rope) {
+  if former.is_locked and @spot.is_within(former.knots * knot, former.anchor) {
+    @rope = former
+  } else {
+    @hook(former.anchor)
+  }
+}
+
 pub fn Tether.let_go(edit self) {
   claim @spot == old @spot and @rope is none
 

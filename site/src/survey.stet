@@ -26,6 +26,9 @@ pub type Seconds = Int where 0 <= it <= 1_000_000
 // Where a stake stands, and when it last went in.
 pub data Stake { spot: Spot, seconds: Seconds }
 
+// Where a pulled stake stood, and the rope that she had on it, if any.
+pub data Pulled { spot: Spot, rope: Rope? }
+
 pub type Survey {
   pub readonly estate: Frozen<Estate>,
   pub readonly runner: Runner,
@@ -39,6 +42,9 @@ pub type Survey {
 
   // When each standing stake went in.
   pub readonly times: List<Seconds> = [],
+
+  // The stakes that can be put back, in the order that they were pulled up.
+  pub readonly pulled: List<Pulled> = [],
 
   // The post that she has been sent to hook, until she gets there.
   pub readonly errand: Size? = none,
@@ -192,6 +198,7 @@ pub fn Survey.drop_stake(edit self) {
   if not @can_stake() { return }
   @times.push(@clock())
   @posts.push(@runner.tether.spot)
+  @pulled = []
   @runner = Runner { tether: Tether(@runner.tether.spot) }
   @errand = none
 }
@@ -203,11 +210,26 @@ pub fn Survey.pull_stake(edit self) {
 
   if @stake_count() == 0 { return }
   last = @posts.size - 1
-  if @hooked_post() == last { @runner.tether.let_go() }
+  is_hooked = @hooked_post() == last
+  @pulled.push(Pulled {
+    spot: @posts[last],
+    rope: if is_hooked { @runner.tether.rope } else { none },
+  })
+
+  if is_hooked { @runner.tether.let_go() }
   if @errand == last { @errand = none }
   @posts.truncate(last)
   _ = @times.pop()
   @seconds = @elapsed
+}
+
+// The stake that was last pulled up goes in again, where it stood but at the present time.
+pub fn Survey.put_back(edit self) {
+  stake = @pulled.pop() else return
+  @times.push(@clock())
+  @posts.push(stake.spot)
+  if stake.rope is some(rope) { @runner.tether.hook_again(rope) }
+  if @runner.tether.rope is not none { @errand = none }
 }
 
 pub fn Survey.advance(edit self, steering: Steering, seconds: F64) {

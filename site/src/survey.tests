@@ -104,6 +104,130 @@ test "a stake has the clock's whole seconds from when it last went in" {
     == "?flood=abu-3&rival=50000-140000-12-130000-126000-31"
 }
 
+// Abu's first flood, with stake 1 in at 12.5 seconds, and her at rest at (10, 12) with no rope.
+fn with_one_stake() -> Survey {
+  var survey = Survey(flood.recede(:abu, 3))
+  survey.advance(:along(Vector { x: 1.0 }), 12.5)
+  stake_at(edit survey, 5.0, 14.0)
+  survey.runner.tether.move_to(at(10.0, 12.0))
+  survey
+}
+
+const ankh = 2
+const stake_1 = 4
+
+fn rope_on_stake_1(knots: Knots, is_locked: Bool) -> Rope {
+  Rope { anchor: at(5.0, 14.0), knots, is_locked }
+}
+
+fn expect_two_scarabs(survey: Survey, seconds: Int, address: Str) {
+  finish = Finish(survey.estate, survey.stakes())
+  expect finish.score.scarabs == 2 and finish.verdict.total_lost() == 83
+  expect finish.score.seconds == seconds and survey.clock() == seconds
+  expect link.challenge(Flood { village: :abu, number: 3 }, survey.stakes()) == address
+}
+
+test "a stake goes back where it stood, wherever she is, and counts as going in then" {
+  var survey = with_one_stake()
+  survey.runner.tether.move_to(at(10.0, 10.0))
+  survey.advance(:coast, 8.0)
+  survey.pull_stake()
+  survey.advance(:coast, 3.0)
+  for _ in 0..2 {
+    survey.put_back()
+    expect survey.stakes() == [Stake { spot: at(5.0, 14.0), seconds: 23 }]
+    expect survey.runner.tether == Tether(at(10.0, 10.0))
+  }
+
+  survey.advance(:coast, 8.0)
+  stake_at(edit survey, 13.0, 12.6)
+  expect_two_scarabs(survey, 31, "?flood=abu-3&rival=50000-140000-23-130000-126000-31")
+}
+
+test "stakes come back one at a time, the last pulled first, and the last stops the clock" {
+  var survey = with_one_stake()
+  survey.advance(:coast, 19.0)
+  stake_at(edit survey, 13.0, 12.6)
+  survey.advance(:coast, 4.0)
+  survey.pull_stake()
+  survey.pull_stake()
+  survey.advance(:coast, 5.0)
+  survey.put_back()
+  expect survey.posts[4..] == [at(5.0, 14.0)]
+  survey.advance(:coast, 2.0)
+  survey.put_back()
+  survey.advance(:coast, 5.0)
+  expect_two_scarabs(survey, 42, "?flood=abu-3&rival=50000-140000-40-130000-126000-42")
+}
+
+test "a dropped stake forgets those that were pulled up, but a refused one doesn't" {
+  var survey = survey_of_abu()
+  survey.pull_stake()
+  survey.pull_stake()
+  stake_at(edit survey, 13.5, 5.4)
+  survey.put_back()
+  expect survey.posts[4..] == [at(5.0, 14.0)]
+  survey.pull_stake()
+  stake_at(edit survey, 5.0, 13.5)
+  survey.put_back()
+  expect survey.posts[4..] == [at(5.0, 13.5)] and survey.pulled.is_empty()
+}
+
+type Meanwhile = waits | hooks_a_stone | sets_off_for_a_stone
+
+test "her rope goes back on its stake as it was, in place of another rope or an errand" {
+  (is_locked, meanwhile) = (each(true, false), each(Meanwhile.all))
+  var survey = with_one_stake()
+  survey.hook(stake_1)
+  if is_locked { survey.lock_at(8) }
+  survey.pull_stake()
+  expect survey.runner.tether.rope is none
+  match meanwhile {
+    :waits => {}
+    :hooks_a_stone => survey.hook(ankh)
+    :sets_off_for_a_stone => survey.send_to(ankh)
+  }
+
+  survey.put_back()
+  expect survey.runner.tether.rope == rope_on_stake_1(if is_locked { 8 } else { 6 }, is_locked)
+  expect survey.runner.tether.spot == at(10.0, 12.0) and survey.errand is none
+}
+
+test "a rope or an errand that had nothing to do with the stake is left alone" {
+  var survey = with_one_stake()
+  survey.hook(ankh)
+  survey.lock_at(12)
+  if each(false, true) { survey.send_to(0) }
+  before = copy survey
+  survey.pull_stake()
+  expect survey.runner == before.runner and survey.errand == before.errand
+  survey.put_back()
+  expect survey == before
+}
+
+test "beyond the locked knot her rope goes back on running, and beyond its end not at all" {
+  (x, rope) = each(
+    (13.0, some(rope_on_stake_1(8, true))),
+    (13.0001, some(rope_on_stake_1(9, false))),
+    (19.0, some(rope_on_stake_1(14, false))),
+    (19.0001, none),
+  )
+  var survey = with_one_stake()
+  survey.hook(stake_1)
+  survey.lock_at(8)
+  survey.pull_stake()
+  survey.runner.tether.move_to(at(x, 14.0))
+  if each(false, true) { survey.hook(ankh) } else { survey.send_to(ankh) }
+  before = copy survey
+  survey.put_back()
+  expect survey.posts[4..] == [at(5.0, 14.0)] and survey.runner.tether.spot == at(x, 14.0)
+  if rope is none {
+    expect survey.runner == before.runner and survey.errand == before.errand
+  } else {
+    expect survey.runner.tether.rope == rope and survey.errand is none
+  }
+}
+
 // Hauls in and pays out while she runs in circles, which leaves a scratch at nearly every knot.
 fn scribble(edit survey: Survey, post: Size) {
   survey.send_to(post)
@@ -124,7 +248,7 @@ test "an arc that she needs outlasts any number of scratches" {
   expect survey.grooves.all.size == 80
 }
 
-type Move = run(Spot) | rest | brake | work_rope | lock(Knots) | fetch(u8) | stake | pull
+type Move = run(Spot) | rest | brake | work_rope | lock(Knots) | fetch(u8) | stake | pull | put_back
 
 // The first three take a second each, and the others take no time.
 fn make(edit survey: Survey, move: Move) {
@@ -137,6 +261,7 @@ fn make(edit survey: Survey, move: Move) {
     :fetch(post) => survey.send_to(Int(post) % survey.posts.size)
     :stake => survey.drop_stake()
     :pull => survey.pull_stake()
+    :put_back => survey.put_back()
   }
 }
 
@@ -165,17 +290,38 @@ test "whatever she does, the clock has every second before her last stake" (move
 }
 
 test "whatever she does, each standing stake keeps its place and time" (moves: List<Move>) {
-  var survey = Survey(two_fields()), passed = 1, stakes = List<Stake>()
+  var survey = Survey(two_fields()), passed = 1, stakes = List<Stake>(), pulled = List<Spot>()
   survey.advance(:along(Vector { x: 1.0 }), 1.5)
   for move in moves {
     if move == :stake and survey.can_stake() {
       stakes.push(Stake { spot: survey.runner.tether.spot, seconds: passed })
+      pulled.clear()
     }
 
-    if move == :pull { _ = stakes.pop() }
+    if move == :pull and stakes.pop() is some(stake) { pulled.push(stake.spot) }
+    if move == :put_back and pulled.pop() is some(spot) {
+      stakes.push(Stake { spot, seconds: passed })
+    }
+
     if move is :run(_) | :rest | :brake { passed += 1 }
     make(edit survey, move)
     expect survey.stakes() == stakes
+  }
+}
+
+test "whatever she has done, putting a stake straight back restores all but the time" (
+  moves: List<Move>,
+) {
+  var survey = with_one_stake()
+  for move in moves {
+    make(edit survey, move)
+    if survey.stake_count() == 0 { continue }
+    var again = copy survey
+    again.pull_stake()
+    again.put_back()
+    expect again.posts == survey.posts and again.pulled == survey.pulled
+    expect again.runner == survey.runner and again.grooves == survey.grooves
+    expect again.seconds >= survey.seconds and again.times.last() == again.clock()
   }
 }
 
