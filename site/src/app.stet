@@ -91,6 +91,7 @@ fn press(event: KeyEvent) {
     "Space" => if not event.repeat { game.work_rope() }
     "Enter" | "NumpadEnter" | "KeyF" => if not event.repeat { game.stake_or_finish() }
     "KeyZ" => if not event.repeat { game.pull_stake() }
+    "KeyX" => if not event.repeat { game.put_back() }
     "KeyQ" => game.pay_out(-1)
     "KeyE" => game.pay_out(1)
     else => return

@@ -126,6 +126,7 @@ pub fn work_rope() { @survey.work_rope() }
 pub fn lock_at(knots: Int) { @survey.lock_at(knots) }
 pub fn pay_out(knots: Int) { lock_at((@held_rope?.knots else return) + knots) }
 pub fn pull_stake() { @survey.pull_stake() }
+pub fn put_back() { @survey.put_back() }
 pub fn send_to(post: Size) { @survey.send_to(post) }
 pub fn cancel_errand() { @survey.cancel_errand() }
 

@@ -1,6 +1,6 @@
-.dock { display: grid; grid-template: "work gauge drop pull" 54px / 104px minmax(0, 1fr) 128px 46px; gap: 8px; }
+.dock { display: grid; grid-template: "work gauge drop pull back" 54px / 104px minmax(0, 1fr) 128px 46px 46px; gap: 8px; }
 
-.work, .drop, .pull {
+.work, .drop, .pull, .back {
   display: grid;
   place-content: center;
   gap: 0;
@@ -17,7 +17,9 @@
 
 .work { grid-area: work; }
 .drop { grid-area: drop; background: #b93a1f; color: #fff; }
-.pull { grid-area: pull; background: #34546a; color: #fff; }
+.pull { grid-area: pull; }
+.back { grid-area: back; }
+.pull, .back { background: #34546a; color: #fff; }
 kbd { all: unset; font: 11px sans-serif; opacity: 0.85; }
 
 .gauge { grid-area: gauge; display: flex; padding: 0 8px; border-radius: 6px; background: #0b161f; }
@@ -45,7 +47,15 @@ kbd { all: unset; font: 11px sans-serif; opacity: 0.85; }
   kbd { display: none; }
 }
 
-@container (max-width: 680px) {
-  .dock { grid-template: "gauge gauge gauge" 48px "work drop pull" 54px / 1fr 1fr 54px; }
+@container (max-width: 734px) {
   .knot span { width: 20px; font-size: 11px; line-height: 20px; }
+}
+
+@container (max-width: 680px) {
+  .dock { grid-template: "gauge gauge gauge gauge" 48px "work drop pull back" 54px / 1fr 1fr 54px 54px; }
+}
+
+/* In the narrowest windows, this leaves "Call farmers" the room that it needs. */
+@container (max-width: 380px) {
+  .dock { grid-template-columns: 1fr 116px 44px 44px; column-gap: 6px; }
 }

@@ -39,6 +39,16 @@ pub view Dock() {
     >
       <Icon name={icons.undo_2}/>
     </Control>
+    <Control
+      class="back"
+      aria-label="Put the stake back"
+      data-tip="Put the stake back"
+      data-tip-keys="X"
+      disabled={game.survey.pulled.is_empty()}
+      on.use={game.put_back()}
+    >
+      <Icon name={icons.redo_2}/>
+    </Control>
   </div>
 }
 
