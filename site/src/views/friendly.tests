@@ -43,6 +43,21 @@ test "the race follows the clock, and her latest standing stake" {
     == ["By 0:37 the rival had 2 stakes in.", "Your stake 1 was 2 seconds behind."]
 }
 
+test "a stake that's put back is raced from that moment" {
+  set_time_limit(3m)
+  tab = open(the_link)
+  set_off(tab)
+  run_to(tab, 5.0, 14.0)
+  wait(3s)
+  tab.click("Drop stake")
+  expect race_lines(tab)[2] == "Your stake 1 was 3 seconds ahead."
+  tab.click("Pull up the last stake")
+  wait(5s)
+  tab.click("Put the stake back")
+  expect race_lines(tab)[1..]
+    == ["By 0:14 the rival had 1 stake in.", "Your stake 1 was 2 seconds behind."]
+}
+
 // All the words on the page, and where everything on the map and the papyrus is drawn.
 data Look { screen: Text, words: List<Text>, boxes: List<BoundingBox> }
 

@@ -1,6 +1,6 @@
 import test_tabs { BrowserTab, css, wait }
 import ../playing {
-  abu, corners_in, drawn, hook, map, numbers_after, run_to, seen_at, start, surveyor,
+  abu, corners_in, drawn, hook, map, numbers_after, position_of, run_to, seen_at, start, surveyor,
 }
 
 with test_tabs
@@ -104,4 +104,83 @@ test "at any size, wherever she is, she holds the rope and its count is on the m
       expect tab.bounding_box(css(".count")).y >= tab.bounding_box(map()).y
     }
   }
+}
+
+// Drops stake 1 at (5, 14) and hooks it. If it's to be locked, she carves an arc of 8 knots. She
+// comes to rest at (10, 12).
+fn swing_from_stake(tab: BrowserTab, is_locked: Bool) {
+  run_to(tab, 5.0, 14.0)
+  tab.press("enter")
+  tab.press("space")
+  if is_locked {
+    tab.click("Lock at knot 8")
+    for y in [16.0, 14.0] { run_to(tab, 15.0, y) }
+  }
+
+  run_to(tab, 10.0, 12.0)
+}
+
+test "a locked rope comes back with its stake, in place of any other, and the swing goes on" {
+  set_time_limit(3m)
+  tab = start()
+  swing_from_stake(tab, true)
+  (stake, arc) = (position_of(tab, ".post-4"), drawn(tab, ".groove", "d"))
+  tab.press("z")
+  expect tab.count(css(".post-4, .rope, .groove")) == 0
+  if each(false, true) {
+    hook(tab, 2)
+    run_to(tab, 10.0, 12.0)
+    _ = expect_rope(tab, abu()[2], 8)
+  }
+
+  feet = surveyor(tab)
+  tab.press("x")
+  expect surveyor(tab) == feet and position_of(tab, ".post-4") == stake
+  _ = expect_rope(tab, stake, 8)
+  expect_ring(tab, stake, 8)
+  expect drawn(tab, ".groove", "d") == arc
+
+  run_to(tab, 15.0, 14.0)
+  run_to(tab, 14.0, 9.0)
+  longer = corners_in(drawn(tab, ".groove", "d"))
+  expect longer.all(point => point.distance_to(stake).is_near(8.0, 0.002))
+  expect longer[0].y < corners_in(arc)[0].y - 1.0
+}
+
+test "a running rope comes back running" {
+  set_time_limit(3m)
+  tab = start()
+  swing_from_stake(tab, false)
+  tab.press("z")
+  tab.press("x")
+  _ = expect_rope(tab, position_of(tab, ".post-4"), 6)
+  expect tab.texts(css(".count")) == ["6"] and tab.is_enabled("Lock")
+}
+
+test "a rope on a stone stays there, while a stake is pulled up and put back" {
+  set_time_limit(3m)
+  tab = start()
+  swing_from_stake(tab, false)
+  hook(tab, 2)
+  tab.click("Lock at knot 12")
+  for (key, posts) in [("z", 4), ("x", 5)] {
+    tab.press(key)
+    expect tab.count(css(".post")) == posts
+    expect_ring(tab, abu()[2], 12)
+  }
+}
+
+test "if she skids off the ring before the stake is back, its knot hauls her in again" {
+  set_time_limit(3m)
+  tab = start()
+  swing_from_stake(tab, true)
+  stake = position_of(tab, ".post-4")
+  tab.press("z")
+  run_to(tab, 14.5, 14.0)
+  feet = surveyor(tab)
+  tab.press("x")
+  expect surveyor(tab) == feet and tab.is_enabled("Lock")
+  _ = expect_rope(tab, stake, 10)
+  tab.click("Lock at knot 8")
+  expect surveyor(tab).distance_to(stake).is_near(8.0, 0.002)
 }
