@@ -19,7 +19,7 @@ import unittest
 # What the page says of each letter, for the rope that get_ready leaves.
 PROMISED = {
     "W": "north", "A": "west", "S": "south", "D": "east",
-    "Q": "locks at 5", "E": "locks at 7", "F": "drops", "Z": "pulls",
+    "Q": "locks at 5", "E": "locks at 7", "F": "drops", "Z": "pulls", "X": "puts back",
 }
 
 # The places of those letters on a US keyboard, of one more, and of a key that has none there.
@@ -48,8 +48,10 @@ async function click(label) {
 
 async function look() {
   await settle()
-  const [x, y] = all(".surveyor")[0].getAttribute("transform").match(/[-\\d.]+/g).map(Number)
-  return { stakes: all(".post").length - 4, knots: all(".rope-knot").length, x, y }
+  const place = figure => figure.getAttribute("transform").match(/[-\\d.]+/g).map(Number)
+  const [x, y] = place(all(".surveyor")[0])
+  const is_at_post = [...all(".post")].some(post => `${place(post).slice(0, 2)}` == `${[x, y]}`)
+  return { stakes: all(".post").length - 4, knots: all(".rope-knot").length, x, y, is_at_post }
 }
 """
 
@@ -122,18 +124,21 @@ def setUpModule():
 
 
 def get_ready():
-    """Leaves her at rest a few knots from her one stake, with the rope locked on it at 6."""
-    for label in ["Pull up the last stake"] * 2 + ["Survey Abu", "Drop stake", "Hook", "Lock at knot 6"]:
-        tab.run(f'click("{label}")')
-    tab.down("ArrowRight", "ArrowRight")
-    tab.run("play(5)")
-    tab.up("ArrowRight", "ArrowRight")
-    tab.run("play(8)")
+    """Leaves her at rest a few knots from stake 1, with the rope locked on it at 6, and stake 2 pulled up."""
+    pull = "Pull up the last stake"
+    for labels in [pull, pull, "Survey Abu", "Drop stake"], ["Drop stake", pull, "Hook", "Lock at knot 6"]:
+        for label in labels:
+            tab.run(f'click("{label}")')
+        tab.down("ArrowRight", "ArrowRight")
+        tab.run("play(3)")
+        tab.up("ArrowRight", "ArrowRight")
+        tab.run("play(8)")
 
 
 def changes(before, after):
     """Says in words all that happened between two looks at the page."""
-    words = {"stakes": ("pulls", "drops"), "x": ("west", "east"), "y": ("north", "south")}
+    adds = "drops" if after["is_at_post"] else "puts back"
+    words = {"stakes": ("pulls", adds), "x": ("west", "east"), "y": ("north", "south")}
     seen = [pair[after[name] > before[name]] for name, pair in words.items() if after[name] != before[name]]
 
     # The rope goes with a stake that's pulled up, and she lets go of it to drop one.
@@ -174,7 +179,7 @@ class Keyboards(unittest.TestCase):
             ["nothing", "pulls", "pulls"])
 
     def test_russian(self):
-        self.assertEqual(effect_of("я", "KeyZ"), "pulls")
+        self.assertEqual([effect_of("я", "KeyZ"), effect_of("ч", "KeyX")], ["pulls", "puts back"])
 
     def test_french(self):
         self.assertEqual(
