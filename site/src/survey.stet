@@ -5,7 +5,7 @@ import ./grooves { Grooves }
 import ./land { Spot, knot }
 import ./record { Record }
 import ./ring { Ring }
-import ./rope { Knots, Rope, Tether, is_same_hold, reaches }
+import ./rope { Knots, Rope, Tether, is_given_back, is_same_hold, reaches }
 import ./runner { Runner, Steering }
 import ./vector { Vector }
 
@@ -56,6 +56,13 @@ pub type Survey {
   claim every stake in @estate.record.stone_count..@posts.size {
     every earlier in 0..stake { not reaches(@posts[earlier], 1, @posts[stake]) }
   }
+  // Each pulled stake has a corner to go back to, and its place is clear of every other.
+  claim @posts.size + @pulled.size <= @estate.record.landmarks.size
+  claim every i, stake in @pulled {
+    (every post in @posts { not reaches(post, 1, stake.spot) })
+      and (every later in i + 1..@pulled.size { not reaches(@pulled[later].spot, 1, stake.spot) })
+      and (if stake.rope is some(rope) { rope.anchor == stake.spot })
+  }
   // A rope is always on a post that's standing, and she carries none on an errand.
   claim if @runner.tether.rope is some(rope) { @posts.has(rope.anchor) }
   claim if @errand is some(post) { post < @posts.size and @runner.tether.rope is none }
@@ -77,6 +84,11 @@ proof fn never_turns_back(earlier: F64, later: F64) {
   claim whole(earlier) <= whole(later)
 }
 
+// No stake has moved, whether it's standing or waiting to be put back.
+spec fn keeps_stakes(before: Survey, after: Survey) -> Bool {
+  after.posts == before.posts and after.times == before.times and after.pulled == before.pulled
+}
+
 // There's a stake for each lost corner, none is within a knot of a stone or an earlier stake, and
 // their times never go backward.
 pub spec fn is_finished(record: Record, stakes: [Stake]) -> Bool {
@@ -91,6 +103,8 @@ pub spec fn is_finished(record: Record, stakes: [Stake]) -> Bool {
 }
 
 pub fn Survey.new(take estate: Estate) -> Survey {
+  claim result.pulled.is_empty()
+
   Survey {
     posts: estate.record.landmarks[..estate.record.stone_count].map(stone => stone.spot),
     estate: Frozen.of(estate),
@@ -148,6 +162,8 @@ pub fn Survey.post_in_reach(self) -> Size? {
 
 // One control hooks the rope, locks it and lets it go, in turn.
 pub fn Survey.work_rope(edit self) {
+  claim keeps_stakes(old self, self)
+
   match @runner.tether.rope {
     none => if @post_in_reach() is some(post) { @hook(post) }
     some(rope) if rope.is_locked => @runner.tether.let_go()
@@ -157,6 +173,7 @@ pub fn Survey.work_rope(edit self) {
 
 // Does nothing if the rope has no such knot.
 pub fn Survey.lock_at(edit self, knots: Int) {
+  claim keeps_stakes(old self, self)
   claim if old @runner.tether.rope is some(before) and 1 <= knots <= 14 {
     @runner.tether.rope == Rope { ..before, knots, is_locked: true }
   } else {
@@ -168,13 +185,18 @@ pub fn Survey.lock_at(edit self, knots: Int) {
 
 pub fn Survey.send_to(edit self, post: Size) {
   require post < @posts.size
+  claim keeps_stakes(old self, self)
 
   if @hooked_post() == post { return }
   @runner.tether.let_go()
   @errand = post
 }
 
-pub fn Survey.cancel_errand(edit self) { @errand = none }
+pub fn Survey.cancel_errand(edit self) {
+  claim keeps_stakes(old self, self)
+
+  @errand = none
+}
 
 fn Survey.hook(edit self, post: Size) {
   @runner.tether.hook(@posts[post])
@@ -193,6 +215,7 @@ pub fn Survey.can_stake(self) -> Bool {
 pub fn Survey.drop_stake(edit self) {
   claim @posts == if old @can_stake() { old @posts + [old @runner.tether.spot] } else { old @posts }
   claim @times == if old @can_stake() { old @times + [old @clock()] } else { old @times }
+  claim if old @can_stake() { @pulled.is_empty() } else { @pulled == old @pulled }
   claim identical(@elapsed, old @elapsed)
 
   if not @can_stake() { return }
@@ -207,6 +230,16 @@ pub fn Survey.pull_stake(edit self) {
   claim @posts == (old @posts)[..max(old @posts.size - 1, @estate.record.stone_count)]
   claim @times == (old @times)[..max(old @times.size - 1, 0)]
   claim identical(@elapsed, old @elapsed)
+
+  // The stake is remembered after any others, with her rope just if that was on it.
+  spec spot = old @posts[@posts.size - 1]
+  spec held = old @runner.tether.rope
+  claim @pulled
+    == if old @stake_count() == 0 {
+      old @pulled
+    } else {
+      old @pulled + [Pulled { spot, rope: if held?.anchor == spot { held } else { none } }]
+    }
 
   if @stake_count() == 0 { return }
   last = @posts.size - 1
@@ -225,6 +258,27 @@ pub fn Survey.pull_stake(edit self) {
 
 // The stake that was last pulled up goes in again, where it stood but at the present time.
 pub fn Survey.put_back(edit self) {
+  claim if old @pulled.last() is some(latest) {
+    @posts == old @posts + [latest.spot]
+      and @times == old @times + [whole(old @elapsed)]
+      and @pulled == (old @pulled)[..old @pulled.size - 1]
+  } else {
+    identical(self, old self)
+  }
+
+  // She, the arcs and the clock stay as they are.
+  claim @runner.tether.spot == old @runner.tether.spot and identical(@grooves, old @grooves)
+  claim identical(@seconds, old @seconds) and identical(@elapsed, old @elapsed)
+
+  // Only a rope that was on the stake replaces hers, and an errand ends just if one goes back on.
+  claim if old @pulled.last()?.rope is some(former) {
+    is_given_back(@runner.tether.rope, former, old @runner.tether.rope, @runner.tether.spot)
+      and @errand
+        == if reaches(former.anchor, 14, @runner.tether.spot) { none } else { old @errand }
+  } else {
+    @runner.tether.rope == old @runner.tether.rope and @errand == old @errand
+  }
+
   stake = @pulled.pop() else return
   @times.push(@clock())
   @posts.push(stake.spot)
@@ -232,11 +286,35 @@ pub fn Survey.put_back(edit self) {
   if @runner.tether.rope is not none { @errand = none }
 }
 
+// Whichever way she runs between pulling up a stake and putting it back, every post ends up where
+// it was, no stake's time gets earlier, and the clock has all the time that has passed.
+pub proof fn gains_nothing(before: Survey, steering: Steering, wait: F64) {
+  require before.stake_count() > 0 and wait >= 0.0
+
+  claim if pulled_and_put_back(before, steering, wait) returns after {
+    after.posts == before.posts
+      and after.pulled == before.pulled
+      and (every i, time in before.times { after.times[i] >= time })
+      and after.seconds >= before.seconds
+      and (if before.elapsed > 0.0 { identical(after.seconds, before.elapsed + wait) })
+  }
+}
+
+fn pulled_and_put_back(before: Survey, steering: Steering, wait: F64) -> Survey {
+  require wait >= 0.0
+
+  var survey = before
+  survey.pull_stake()
+  survey.advance(steering, wait)
+  survey.put_back()
+  survey
+}
+
 pub fn Survey.advance(edit self, steering: Steering, seconds: F64) {
   require seconds >= 0.0
 
   // No skid, pool or hippo moves a post, takes her off her rope, or makes a locked one slip.
-  claim @posts == old @posts and @times == old @times
+  claim keeps_stakes(old self, self)
   claim if old @errand is none { is_same_hold(old @runner.tether.rope, @runner.tether.rope) }
 
   // Once she has begun, nothing stops time.
@@ -255,7 +333,7 @@ pub fn Survey.advance(edit self, steering: Steering, seconds: F64) {
 
 fn Survey.step(edit self, steering: Steering, seconds: F64) {
   claim @posts == old @posts and identical(@elapsed, old @elapsed)
-  claim @times == old @times
+  claim @times == old @times and @pulled == old @pulled
   claim if old @errand is none {
     @errand is none and is_same_hold(old @runner.tether.rope, @runner.tether.rope)
   }
