@@ -47,3 +47,67 @@ On the rules alone:
 - A tap on "Call farmers" also sends a click to whatever the verdict puts under the finger. It never
   landed on a button, in any of those window sizes.
 - At 1280 by 800, the speeches have a sideways scroll bar that they don't seem to need.
+
+## 2027-01-08, second review, at d3ca599
+
+**One bug found,** with a stand-in for a stylus, since no real one was at hand.
+
+### The bug
+
+**A stylus on a tablet can't work any control under the map, so it can't finish a survey.**
+
+- **Input.** A tap that sends touch events, but whose pointer is a pen, as an Apple Pencil's or an
+  Android stylus's is. Chromium's protocol can't send one, so the stand-in was a real touch
+  (`Input.dispatchTouchEvent`, at 820 by 1180) on the built page, after running this:
+
+      Object.defineProperty(PointerEvent.prototype, "pointerType", { get: () => "pen" })
+
+  Open `?flood=abu-3`, and tap "Drop stake".
+- **The right answer.** Stake 1 goes in, as it does for the same tap by a finger. The button is
+  enabled, and the same stylus can press "Take the rope" and send her to a stone.
+- **What it did.** Nothing, and it gave no sign why. Nor did "Lock", a knot, "Pull up the last
+  stake", "Put the stake back" or "Call farmers" do anything. All six worked for a finger.
+
+A pen that acts as a mouse, and sends no touch events, does drop the stake. That real styluses send
+both kinds of event is from knowledge of those browsers, and wasn't seen here.
+
+### What else was tried
+
+On the built page, in Chromium:
+
+- The keys after the focus has gone elsewhere: to the papyrus, the background, a disabled button, a
+  button that disables itself, and the question about leaving.
+- Double presses on "Take the rope", a village and "Challenge a friend", the last in ten window
+  sizes. "Rematch" and "Flood it again" from the foot of a scrolled page, in nine.
+- 2,500 random steps with up to three fingers, keys, cancelled touches and a window that changes
+  shape. Nothing panicked, and no press stuck.
+- A mouse that can hover, which shows the keys' labels, in 24 window sizes up to 3840 by 2000.
+  Headless Chromium has none unless it's asked. Dark mode and forced colors too.
+- The ticket's case 8 with 13 verdicts, under all four headlines. Paneb's speech always had at least
+  94 pixels to spare.
+- No storage at all, no clipboard, a refused copy, no sound, sound that starts under a held finger,
+  a hidden tab, a slow processor, and leaving the page and coming Back.
+- 300 new floods of Iunu, of which the slowest took 50 ms, and the demonstration left running.
+
+On the rules alone:
+
+- The master on 150 floods of Abu, at 10, 60, 144 and 360 frames a second. She always earned three
+  scarabs.
+- How errors grow from stake to stake, on 400 floods of Iunu. With every stake 0.1 knots from its
+  crossing, all earned three scarabs. At 0.2, 344 did, and the rest earned two.
+
+### For the owner to decide
+
+The first review's four questions still stand. This one is new:
+
+5. **The clock also stops while the tab is hidden, and runs slow on a very slow device.** On
+   `?flood=abu-3`, take a step, and go to another tab for 8 seconds. It says "1:14 to sunset" both
+   before and after. With the processor slowed 20 times, 10 seconds in Iunu counted as 6, though at 6
+   times they all counted. She slows with the clock, so all that a racer gains is time to think. It
+   looks deliberate, but README.md names only the question about leaving as a pause. Should that time
+   count in a challenge?
+
+### Noticed
+
+- In a window of 427 by 267, as when a small laptop is zoomed to 300%, the map and its controls
+  don't fit together. README.md promises that only from 320 pixels each way.
