@@ -56,19 +56,26 @@ class Tab:
         self.send("Page.enable")
         self.send("Page.addScriptToEvaluateOnNewDocument", source=HELPERS + script)
 
-    def send(self, method, **params):
-        command = {"id": 1, "method": method, "params": params, **self.session}
+    def write(self, number, method, params):
+        command = {"id": number, "method": method, "params": params, **self.session}
         self.browser.stdin.write(json.dumps(command).encode() + b"\0")
         self.browser.stdin.flush()
+
+    def send(self, method, **params):
+        self.write(1, method, params)
         while True:
             message = bytearray()
             while (byte := self.browser.stdout.read(1)) != b"\0":
                 assert byte, "Chromium has gone, or isn't on PATH or in CHROME_PATH"
                 message += byte
             reply = json.loads(message)
-            if "id" in reply:
+            if reply.get("id") == 1:
                 assert "error" not in reply and "exceptionDetails" not in reply["result"], reply
                 return reply["result"]
+
+            # A test that loads another page means to leave this one.
+            if reply.get("method") == "Page.javascriptDialogOpening":
+                self.write(2, "Page.handleJavaScriptDialog", {"accept": True})
 
     def run(self, code):
         reply = self.send("Runtime.evaluate", expression=code, awaitPromise=True, returnByValue=True)
