@@ -4,6 +4,7 @@
 A page test has no stylus, so this sends presses by Chromium's own protocol. That can't send a stylus
 that also sends touches, as a tablet's does, so the stand-in is a touch whose pointer says it's a pen.
 """
+import contextlib
 import time
 import unittest
 
@@ -56,17 +57,17 @@ class Mouse:
         x, y = self.place
         tab.send("Input.dispatchMouseEvent", type=kind, x=x, y=y, pointerType=self.name, **details)
 
-    def down(self, place):
-        self.place = place
+    def down(self, place, button="left"):
+        self.place, self.button = place, button
         self.send("mouseMoved")
-        self.send("mousePressed", button="left", buttons=1, clickCount=1)
+        self.send("mousePressed", button=button, clickCount=1)
 
     def move(self, place):
         self.place = place
-        self.send("mouseMoved", button="left", buttons=1)
+        self.send("mouseMoved", button=self.button)
 
     def up(self):
-        self.send("mouseReleased", button="left", clickCount=1)
+        self.send("mouseReleased", button=self.button, clickCount=1)
 
 
 class Touch:
@@ -90,6 +91,17 @@ class Touch:
 MOUSE, PEN = Mouse("mouse"), Mouse("pen")
 FINGER, STYLUS = Touch("finger", 1, 0.5), Touch("stylus", 2, 0.25)
 POINTERS = [MOUSE, PEN, FINGER, STYLUS]
+THUMB = Touch("thumb", 3, 0.5)
+
+# Each pointer, with the other hand's pointer on the map, if any. Chromium has only one mouse or pen.
+HANDS = [(pointer, other) for pointer in POINTERS for other in [None, THUMB]] + [(FINGER, MOUSE), (STYLUS, MOUSE)]
+
+# From where stake_both leaves her, one press of each of these in turn, and what that leaves.
+ROUND = [
+    ("Hook", "2 in, running"), ("Lock", "2 in, locked at 1"), ("Lock at knot 5", "2 in, locked at 5"),
+    (PULL, "1 in, no rope"), (PULL, "0 in, no rope"), (BACK, "1 in, no rope"), (BACK, "2 in, locked at 5"),
+    ("Let go", "2 in, no rope"), (PULL, "1 in, no rope"), (DROP, "2 in, no rope"),
+]
 
 
 def setUpModule():
@@ -124,6 +136,29 @@ def run_to(pointer, x, y):
     pointer.up()
 
 
+def stake_both():
+    tab.run(f'click("{DROP}")')
+    tab.down("ArrowRight", "ArrowRight")
+    tab.run("play(6)")
+    tab.up("ArrowRight", "ArrowRight")
+    tab.run(f'click("{DROP}")')
+
+
+def mud():
+    return tab.run("pixel_at(20, 16)")
+
+
+@contextlib.contextmanager
+def steering_by(pointer):
+    if pointer:
+        pointer.down(mud())
+    try:
+        yield
+    finally:
+        if pointer:
+            pointer.up()
+
+
 class Pointers(unittest.TestCase):
     def test_each_pointer_finishes_a_survey(self):
         for pointer in POINTERS:
@@ -138,6 +173,55 @@ class Pointers(unittest.TestCase):
                 self.assertEqual(tap(pointer, DROP), "2 in, no rope")
                 time.sleep(1)
                 self.assertEqual(tap(pointer, CALL), "verdict")
+
+    def test_one_press_works_each_control_once_whatever_the_other_hand_does(self):
+        for pointer, other in HANDS:
+            begin()
+            stake_both()
+            with self.subTest(pointer.name, other=other and other.name), steering_by(other):
+                for label, expected in ROUND:
+                    before = look()
+                    pointer.down(middle_of(label))
+                    while_down = look()
+                    pointer.up()
+                    self.assertEqual(look(), expected)
+
+                    # While she's being steered, only the mouse waits to lift.
+                    self.assertEqual(while_down, expected if other and pointer != MOUSE else before)
+                    self.assertEqual(tab.run("document.activeElement.id"), "map")
+
+    def test_a_press_that_slides_off_or_on_works_nothing(self):
+        for pointer in POINTERS:
+            with self.subTest(pointer.name):
+                begin()
+                stake_both()
+                for label, expected in ROUND:
+                    before, (x, y) = look(), middle_of(label)
+                    for start, end in [(x, y), (x, y + 45)], [(x, y + 45), (x, y)]:
+                        pointer.down(start)
+                        pointer.move(end)
+                        pointer.up()
+                        self.assertEqual(look(), before)
+                    self.assertEqual(tap(pointer, label), expected)
+
+    def test_the_button_on_a_pens_barrel_works_nothing(self):
+        begin()
+        PEN.down(middle_of(DROP), button="right")
+        PEN.up()
+        self.assertEqual(look(), "0 in, no rope")
+
+    def test_a_control_still_answers_the_keyboard_and_the_mouse_after_any_pointer(self):
+        for pointer in POINTERS:
+            with self.subTest(pointer.name):
+                begin()
+                tab.run(f'click("{DROP}")')
+                self.assertEqual(tap(pointer, "Hook"), "1 in, running")
+                tab.run('all(".work")[0].focus()')
+                tab.down(" ", "Space")
+                tab.up(" ", "Space")
+                self.assertEqual(look(), "1 in, locked at 1")
+                self.assertEqual(tap(pointer, "Let go"), "1 in, no rope")
+                self.assertEqual(tap(MOUSE, "Hook"), "1 in, running")
 
 
 unittest.main()
