@@ -76,36 +76,52 @@ view Gauge() {
 }
 
 // A button that leaves the focus alone, so that Space and Enter go on working the rope. A browser
-// sends no click while two fingers are down, so this answers every touch itself, and stops the
-// click. It answers at once while she's being steered, and otherwise when the finger lifts, since
-// that may be about to scroll.
+// sends no click while two fingers are down, so this answers every finger and stylus itself. It
+// answers at once while she's being steered, and otherwise when the pointer lifts, since that may
+// be about to scroll.
 view Control(children: view(), on.use, ...button) {
-  var waiting_finger: Int? = none
+  var waiting_pointer: Int? = none
 
-  fn touch(finger: Int) {
-    @waiting_finger = if steering.is_pressed { none } else { finger }
-    if steering.is_pressed { on.use() }
+  // Stopping a touch's end stops its click, but a stylus that sends no touches still clicks.
+  var is_answered = false
+
+  fn answer() {
+    @is_answered = true
+    on.use()
   }
 
-  fn lift(finger: Int, counts: Bool) {
-    if @waiting_finger != finger { return }
-    @waiting_finger = none
-    if counts { on.use() }
+  fn press(event: PointerEvent) {
+    @is_answered = false
+    if not (event.touch or event.pen) or event.button != 0 { return }
+
+    // If the answer disables the button, it gets no mousedown at which to keep the focus still.
+    event.prevent_default()
+    @waiting_pointer = if steering.is_pressed { none } else { event.id }
+    if steering.is_pressed { answer() }
+  }
+
+  fn lift(pointer: Int, counts: Bool) {
+    if @waiting_pointer != pointer { return }
+    @waiting_pointer = none
+    if counts { answer() }
   }
 
   <button
     type="button"
     on.mousedown={event.prevent_default()}
-    on.pointerdown={if event.touch { touch(event.id) }}
+    on.pointerdown={press(event)}
     on.pointerup={lift(event.id, is_over(event))}
     on.pointercancel={lift(event.id, false)}
+    on.pointerleave={lift(event.id, false)}
     on.touchend={event.prevent_default()}
-    on.click={on.use()}
+    on.click={if is_from_key(event) or not @is_answered { on.use() }}
     ...
   >
     children()
   </button>
 }
+
+fn is_from_key(click: PointerEvent) -> Bool { click.click_count == 0 }
 
 fn is_over(event: PointerEvent) -> Bool {
   0.0 <= event.x <= event.width and 0.0 <= event.y <= event.height
