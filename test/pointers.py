@@ -23,6 +23,14 @@ Object.defineProperty(PointerEvent.prototype, "pointerType", {
   },
 })
 
+// Each part of a mouse's press, real or made from a touch, that lands anywhere but on a control.
+const strays = []
+for (const type of ["mousedown", "mouseup", "click"]) {
+  addEventListener(type, ({ target }) => {
+    if (!target.closest(".dock button")) strays.push(`${type} on ${target.localName}`)
+  }, true)
+}
+
 async function load() {
   while (!all(".friendly").length) await play(1)
 }
@@ -189,6 +197,16 @@ class Pointers(unittest.TestCase):
                     # While she's being steered, only the mouse waits to lift.
                     self.assertEqual(while_down, expected if other and pointer != MOUSE else before)
                     self.assertEqual(tab.run("document.activeElement.id"), "map")
+
+    def test_a_tap_that_calls_the_farmers_presses_nothing_in_the_verdict(self):
+        for pointer in FINGER, STYLUS:
+            with self.subTest(pointer.name):
+                begin(390, 844)
+                stake_both()
+                time.sleep(0.6)
+                self.assertEqual(tap(pointer, CALL), "verdict")
+                time.sleep(0.2)
+                self.assertEqual(tab.run("[document.activeElement.localName, strays]"), ["hgroup", []])
 
     def test_a_press_that_slides_off_or_on_works_nothing(self):
         for pointer in POINTERS:

@@ -155,6 +155,15 @@ test "a double press on the last stake doesn't call the farmers" {
   expect tab.is_visible("Uproar in the village")
 }
 
+test "a tap that calls the farmers leaves the focus on the verdict's heading" {
+  tab = start()
+  tab.resize(390, 844)
+  botch(tab)
+  tab.tap("Call farmers")
+  wait(1s)
+  expect tab.is_visible("Uproar in the village") and tab.is_focused(css("aside hgroup"))
+}
+
 const put_back = "Put the stake back"
 
 test "each press of X or its button puts one stake back, and a held X no more" {
