@@ -23,11 +23,11 @@ Object.defineProperty(PointerEvent.prototype, "pointerType", {
   },
 })
 
-// Each part of a mouse's press, real or made from a touch, that lands anywhere but on a control.
+// Each press or click, real or made from a touch, that lands away from the map and its controls.
 const strays = []
-for (const type of ["mousedown", "mouseup", "click"]) {
+for (const type of ["mousedown", "click"]) {
   addEventListener(type, ({ target }) => {
-    if (!target.closest(".dock button")) strays.push(`${type} on ${target.localName}`)
+    if (target.closest("header, aside, .legend")) strays.push(`${type} on ${target.localName}`)
   }, true)
 }
 
@@ -196,17 +196,33 @@ class Pointers(unittest.TestCase):
 
                     # While she's being steered, only the mouse waits to lift.
                     self.assertEqual(while_down, expected if other and pointer != MOUSE else before)
-                    self.assertEqual(tab.run("document.activeElement.id"), "map")
+                    self.assertEqual(tab.run("[document.activeElement.id, strays]"), ["map", []])
 
-    def test_a_tap_that_calls_the_farmers_presses_nothing_in_the_verdict(self):
-        for pointer in FINGER, STYLUS:
+    def assert_just_the_verdict_came(self):
+        time.sleep(0.1)
+        self.assertEqual([look(), *tab.run("[document.activeElement.localName, strays]")], ["verdict", "hgroup", []])
+
+    def test_a_press_that_calls_the_farmers_presses_nothing_in_the_verdict(self):
+        for pointer, other in HANDS:
+            begin(390, 844)
+            stake_both()
+            time.sleep(0.6)
+            with self.subTest(pointer.name, other=other and other.name), steering_by(other):
+                tap(pointer, CALL)
+                self.assert_just_the_verdict_came()
+
+    def test_a_press_that_the_verdict_interrupts_presses_nothing_in_it(self):
+        for pointer in POINTERS:
             with self.subTest(pointer.name):
                 begin(390, 844)
                 stake_both()
                 time.sleep(0.6)
-                self.assertEqual(tap(pointer, CALL), "verdict")
-                time.sleep(0.2)
-                self.assertEqual(tab.run("[document.activeElement.localName, strays]"), ["hgroup", []])
+                pointer.down(middle_of(PULL))
+                tab.down("Enter", "Enter")
+                tab.up("Enter", "Enter")
+                pointer.up()
+                self.assert_just_the_verdict_came()
+                self.assertEqual(tab.run('all(".post").length'), 6)
 
     def test_a_press_that_slides_off_or_on_works_nothing(self):
         for pointer in POINTERS:
