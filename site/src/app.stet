@@ -34,11 +34,8 @@ view Page() {
         on.click={if game.phase == :watching { game.take_the_rope() }}
       >
         <Board/>
-        if game.phase is :judged(_) {
-          <Legend has_rival={game.rival is not none}/>
-        } else {
-          <Dock/>
-        }
+        <Dock/>
+        if game.phase is :judged(_) { <Legend has_rival={game.rival is not none}/> }
       </div>
     </main>
     <aside>

@@ -1,4 +1,5 @@
 .dock { display: grid; grid-template: "work gauge drop pull back" 54px / 104px minmax(0, 1fr) 128px 46px 46px; gap: 8px; }
+.dock[hidden] { display: none; }
 
 .work, .drop, .pull, .back {
   display: grid;

@@ -11,7 +11,9 @@ pub view Dock() {
     some(rope) => if rope.is_locked { "Let go" } else { "Lock" }
   }
 
-  <div class="dock" inert={game.phase == :watching}>
+  // The verdict only hides the controls. One that was removed in mid-touch couldn't stop that
+  // touch's click, which would land on whatever took its place.
+  <div class="dock" inert={game.phase == :watching} hidden={game.phase is :judged(_)}>
     <Control
       class="work"
       aria-label={@rope_label}

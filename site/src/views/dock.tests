@@ -162,6 +162,9 @@ test "a tap that calls the farmers leaves the focus on the verdict's heading" {
   tab.tap("Call farmers")
   wait(1s)
   expect tab.is_visible("Uproar in the village") and tab.is_focused(css("aside hgroup"))
+  expect not tab.is_visible(css(".dock"))
+  tab.tap("Rematch")
+  expect tab.is_visible(css(".dock")) and tab.is_focused(map())
 }
 
 const put_back = "Put the stake back"
