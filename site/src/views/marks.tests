@@ -147,6 +147,29 @@ test "a locked rope comes back with its stake, in place of any other, and the sw
   expect longer[0].y < corners_in(arc)[0].y - 1.0
 }
 
+test "once she has hooked a stone, the stake comes back alone, even if she has let go again" {
+  set_time_limit(3m)
+  lets_go = each(false, true)
+  tab = start()
+  swing_from_stake(tab, true)
+  stake = position_of(tab, ".post-4")
+  tab.press("z")
+  hook(tab, 2)
+  run_to(tab, 10.0, 12.0)
+  if lets_go {
+    for label in ["Lock", "Let go"] { tab.click(label) }
+  }
+
+  tab.press("x")
+  expect position_of(tab, ".post-4") == stake
+  if lets_go {
+    expect tab.count(css(".rope")) == 0
+  } else {
+    _ = expect_rope(tab, abu()[2], 8)
+    expect tab.texts(css(".count")) == ["8"] and tab.is_enabled("Lock")
+  }
+}
+
 test "a running rope comes back running" {
   set_time_limit(3m)
   tab = start()
