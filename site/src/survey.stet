@@ -63,6 +63,10 @@ pub type Survey {
       and (every later in i + 1..@pulled.size { not reaches(@pulled[later].spot, 1, stake.spot) })
       and (if stake.rope is some(rope) { rope.anchor == stake.spot })
   }
+  // No rope waits with a stake while she has another, so one that comes back was her last.
+  claim if @runner.tether.rope is not none {
+    every stake in @pulled { stake.rope is none }
+  }
   // A rope is always on a post that's standing, and she carries none on an errand.
   claim if @runner.tether.rope is some(rope) { @posts.has(rope.anchor) }
   claim if @errand is some(post) { post < @posts.size and @runner.tether.rope is none }

@@ -325,6 +325,28 @@ test "whatever she has done, putting a stake straight back restores all but the 
   }
 }
 
+test "whatever she does, a stake brings back no rope but her last, and takes none from her" (
+  moves: List<Move>,
+) {
+  var survey = with_one_stake()
+  if each(false, true) { stake_at(edit survey, 12.0, 7.0) }
+  survey.hook(survey.posts.size - 1)
+  var last_anchor = survey.posts.last()
+  survey.pull_stake()
+  for move in moves {
+    make(edit survey, move)
+    held = survey.runner.tether.rope
+    if held is some(rope) { last_anchor = rope.anchor }
+
+    var later = copy survey
+    for _ in survey.pulled {
+      later.put_back()
+      given = later.runner.tether.rope
+      expect given == held or (held is none and given?.anchor == last_anchor)
+    }
+  }
+}
+
 test "whatever she does, her finished survey's link gives back its stakes and its verdict" (
   village: Village,
   number: FloodNumber,
