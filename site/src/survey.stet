@@ -26,9 +26,6 @@ pub type Seconds = Int where 0 <= it <= 1_000_000
 // Where a stake stands, and when it last went in.
 pub data Stake { spot: Spot, seconds: Seconds }
 
-// Where a pulled stake stood, and the rope that she had on it, if any.
-pub data Pulled { spot: Spot, rope: Rope? }
-
 pub type Survey {
   pub readonly estate: Frozen<Estate>,
   pub readonly runner: Runner,
@@ -43,8 +40,11 @@ pub type Survey {
   // When each standing stake went in.
   pub readonly times: List<Seconds> = [],
 
-  // The stakes that can be put back, in the order that they were pulled up.
-  pub readonly pulled: List<Pulled> = [],
+  // Where the stakes that can be put back stood, in the order that they were pulled up.
+  pub readonly pulled: List<Spot> = [],
+
+  // The rope that came up with one of those, until she hooks another.
+  pulled_rope: Rope? = none,
 
   // The post that she has been sent to hook, until she gets there.
   pub readonly errand: Size? = none,
@@ -58,15 +58,12 @@ pub type Survey {
   }
   // Each pulled stake has a corner to go back to, and its place is clear of every other.
   claim @posts.size + @pulled.size <= @estate.record.landmarks.size
-  claim every i, stake in @pulled {
-    (every post in @posts { not reaches(post, 1, stake.spot) })
-      and (every later in i + 1..@pulled.size { not reaches(@pulled[later].spot, 1, stake.spot) })
-      and (if stake.rope is some(rope) { rope.anchor == stake.spot })
+  claim every i, spot in @pulled {
+    (every post in @posts { not reaches(post, 1, spot) })
+      and (every later in i + 1..@pulled.size { not reaches(@pulled[later], 1, spot) })
   }
   // No rope waits with a stake while she has another, so one that comes back was her last.
-  claim if @runner.tether.rope is not none {
-    every stake in @pulled { stake.rope is none }
-  }
+  claim if @pulled_rope is some(rope) { @pulled.has(rope.anchor) and @runner.tether.rope is none }
   // A rope is always on a post that's standing, and she carries none on an errand.
   claim if @runner.tether.rope is some(rope) { @posts.has(rope.anchor) }
   claim if @errand is some(post) { post < @posts.size and @runner.tether.rope is none }
@@ -88,9 +85,14 @@ proof fn never_turns_back(earlier: F64, later: F64) {
   claim whole(earlier) <= whole(later)
 }
 
-// No stake has moved, whether it's standing or waiting to be put back.
+// No stake has moved, whether it's standing or waiting to be put back. A rope that was waiting with
+// one is forgotten just if she has hooked another.
 spec fn keeps_stakes(before: Survey, after: Survey) -> Bool {
-  after.posts == before.posts and after.times == before.times and after.pulled == before.pulled
+  after.posts == before.posts
+    and after.times == before.times
+    and after.pulled == before.pulled
+    and after.pulled_rope
+      == if after.runner.tether.rope is none { before.pulled_rope } else { none }
 }
 
 // There's a stake for each lost corner, none is within a knot of a stone or an earlier stake, and
@@ -204,6 +206,7 @@ pub fn Survey.cancel_errand(edit self) {
 
 fn Survey.hook(edit self, post: Size) {
   @runner.tether.hook(@posts[post])
+  if @runner.tether.rope is not none { @pulled_rope = none }
   @errand = none
 }
 
@@ -219,13 +222,14 @@ pub fn Survey.can_stake(self) -> Bool {
 pub fn Survey.drop_stake(edit self) {
   claim @posts == if old @can_stake() { old @posts + [old @runner.tether.spot] } else { old @posts }
   claim @times == if old @can_stake() { old @times + [old @clock()] } else { old @times }
-  claim if old @can_stake() { @pulled.is_empty() } else { @pulled == old @pulled }
+  claim if old @can_stake() { @pulled.is_empty() } else { keeps_stakes(old self, self) }
   claim identical(@elapsed, old @elapsed)
 
   if not @can_stake() { return }
   @times.push(@clock())
   @posts.push(@runner.tether.spot)
   @pulled = []
+  @pulled_rope = none
   @runner = Runner { tether: Tether(@runner.tether.spot) }
   @errand = none
 }
@@ -238,23 +242,22 @@ pub fn Survey.pull_stake(edit self) {
   // The stake is remembered after any others, with her rope just if that was on it.
   spec spot = old @posts[@posts.size - 1]
   spec held = old @runner.tether.rope
-  claim @pulled
-    == if old @stake_count() == 0 {
-      old @pulled
-    } else {
-      old @pulled + [Pulled { spot, rope: if held?.anchor == spot { held } else { none } }]
-    }
+  claim if old @stake_count() == 0 {
+    identical(self, old self)
+  } else {
+    @pulled == old @pulled + [spot]
+      and @pulled_rope == if held?.anchor == spot { held } else { old @pulled_rope }
+  }
 
   if @stake_count() == 0 { return }
   last = @posts.size - 1
-  is_hooked = @hooked_post() == last
-  @pulled.push(Pulled {
-    spot: @posts[last],
-    rope: if is_hooked { @runner.tether.rope } else { none },
-  })
+  if @hooked_post() == last {
+    @pulled_rope = @runner.tether.rope
+    @runner.tether.let_go()
+  }
 
-  if is_hooked { @runner.tether.let_go() }
   if @errand == last { @errand = none }
+  @pulled.push(@posts[last])
   @posts.truncate(last)
   _ = @times.pop()
   @seconds = @elapsed
@@ -263,7 +266,7 @@ pub fn Survey.pull_stake(edit self) {
 // The stake that was last pulled up goes in again, where it stood but at the present time.
 pub fn Survey.put_back(edit self) {
   claim if old @pulled.last() is some(latest) {
-    @posts == old @posts + [latest.spot]
+    @posts == old @posts + [latest]
       and @times == old @times + [whole(old @elapsed)]
       and @pulled == (old @pulled)[..old @pulled.size - 1]
   } else {
@@ -274,19 +277,30 @@ pub fn Survey.put_back(edit self) {
   claim @runner.tether.spot == old @runner.tether.spot and identical(@grooves, old @grooves)
   claim identical(@seconds, old @seconds) and identical(@elapsed, old @elapsed)
 
-  // Only a rope that was on the stake replaces hers, and an errand ends just if one goes back on.
-  claim if old @pulled.last()?.rope is some(former) {
-    is_given_back(@runner.tether.rope, former, old @runner.tether.rope, @runner.tether.spot)
+  // She only gets a rope that's waiting with this stake, and an errand ends just if one goes back
+  // on.
+  claim if old @pulled_rope is some(former) and old @pulled.last() == former.anchor {
+    is_given_back(@runner.tether.rope, former, none, @runner.tether.spot)
       and @errand
         == if reaches(former.anchor, 14, @runner.tether.spot) { none } else { old @errand }
   } else {
-    @runner.tether.rope == old @runner.tether.rope and @errand == old @errand
+    @runner.tether.rope == old @runner.tether.rope
+      and @errand == old @errand
+      and @pulled_rope == old @pulled_rope
   }
 
-  stake = @pulled.pop() else return
-  @times.push(@clock())
-  @posts.push(stake.spot)
-  if stake.rope is some(rope) { @runner.tether.hook_again(rope) }
+  // It never takes a rope from her.
+  claim if old @runner.tether.rope is some(held) { @runner.tether.rope == held }
+
+  now = @clock()
+  spot = @pulled.pop() else return
+  @times.push(now)
+  @posts.push(spot)
+  if @pulled_rope is some(rope) and rope.anchor == spot {
+    @runner.tether.hook_again(rope)
+    @pulled_rope = none
+  }
+
   if @runner.tether.rope is not none { @errand = none }
 }
 
@@ -336,8 +350,8 @@ pub fn Survey.advance(edit self, steering: Steering, seconds: F64) {
 }
 
 fn Survey.step(edit self, steering: Steering, seconds: F64) {
-  claim @posts == old @posts and identical(@elapsed, old @elapsed)
-  claim @times == old @times and @pulled == old @pulled
+  claim keeps_stakes(old self, self) and identical(@elapsed, old @elapsed)
+  claim if old @runner.tether.rope is not none { @runner.tether.rope is not none }
   claim if old @errand is none {
     @errand is none and is_same_hold(old @runner.tether.rope, @runner.tether.rope)
   }

@@ -173,24 +173,52 @@ test "a dropped stake forgets those that were pulled up, but a refused one doesn
   expect survey.posts[4..] == [at(5.0, 13.5)] and survey.pulled.is_empty()
 }
 
-type Meanwhile = waits | hooks_a_stone | sets_off_for_a_stone
-
-test "her rope goes back on its stake as it was, in place of another rope or an errand" {
-  (is_locked, meanwhile) = (each(true, false), each(Meanwhile.all))
+test "her rope goes back on its stake as it was, even if she has set off for another post" {
+  (is_locked, sets_off) = (each(true, false), each(false, true))
   var survey = with_one_stake()
   survey.hook(stake_1)
   if is_locked { survey.lock_at(8) }
   survey.pull_stake()
   expect survey.runner.tether.rope is none
-  match meanwhile {
-    :waits => {}
-    :hooks_a_stone => survey.hook(ankh)
-    :sets_off_for_a_stone => survey.send_to(ankh)
-  }
-
+  if sets_off { survey.send_to(ankh) }
   survey.put_back()
   expect survey.runner.tether.rope == rope_on_stake_1(if is_locked { 8 } else { 6 }, is_locked)
   expect survey.runner.tether.spot == at(10.0, 12.0) and survey.errand is none
+}
+
+type Afterward = holds_on | lets_go | sets_off_again
+
+test "once she has hooked another post the stake comes back alone, and she keeps her rope or run" {
+  var survey = with_one_stake()
+  survey.hook(stake_1)
+  survey.lock_at(8)
+  survey.pull_stake()
+  survey.hook(ankh)
+  survey.lock_at(9)
+  match each(Afterward.all) {
+    :holds_on => {}
+    :lets_go => survey.work_rope()
+    :sets_off_again => survey.send_to(0)
+  }
+
+  before = copy survey
+  survey.put_back()
+  expect survey.posts[4..] == [at(5.0, 14.0)]
+  expect survey.runner == before.runner and survey.errand == before.errand
+}
+
+test "of two stakes that were pulled up, only the one that had her last rope brings it back" {
+  hooks_between = each(false, true)
+  var survey = with_one_stake()
+  stake_at(edit survey, 10.0, 12.0)
+  survey.work_rope()
+  survey.pull_stake()
+  if hooks_between { survey.hook(stake_1) }
+  survey.pull_stake()
+  survey.put_back()
+  expect survey.hooked_post() == if hooks_between { some(stake_1) } else { none }
+  survey.put_back()
+  expect survey.hooked_post() == if hooks_between { stake_1 } else { stake_1 + 1 }
 }
 
 test "a rope or an errand that had nothing to do with the stake is left alone" {
@@ -217,7 +245,7 @@ test "beyond the locked knot her rope goes back on running, and beyond its end n
   survey.lock_at(8)
   survey.pull_stake()
   survey.runner.tether.move_to(at(x, 14.0))
-  if each(false, true) { survey.hook(ankh) } else { survey.send_to(ankh) }
+  if each(false, true) { survey.send_to(ankh) }
   before = copy survey
   survey.put_back()
   expect survey.posts[4..] == [at(5.0, 14.0)] and survey.runner.tether.spot == at(x, 14.0)

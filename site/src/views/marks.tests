@@ -120,19 +120,13 @@ fn swing_from_stake(tab: BrowserTab, is_locked: Bool) {
   run_to(tab, 10.0, 12.0)
 }
 
-test "a locked rope comes back with its stake, in place of any other, and the swing goes on" {
+test "a locked rope comes back with its stake, and the swing goes on" {
   set_time_limit(3m)
   tab = start()
   swing_from_stake(tab, true)
   (stake, arc) = (position_of(tab, ".post-4"), drawn(tab, ".groove", "d"))
   tab.press("z")
   expect tab.count(css(".post-4, .rope, .groove")) == 0
-  if each(false, true) {
-    hook(tab, 2)
-    run_to(tab, 10.0, 12.0)
-    _ = expect_rope(tab, abu()[2], 8)
-  }
-
   feet = surveyor(tab)
   tab.press("x")
   expect surveyor(tab) == feet and position_of(tab, ".post-4") == stake
@@ -170,6 +164,23 @@ test "once she has hooked a stone, the stake comes back alone, even if she has l
   }
 }
 
+test "setting off for a stone isn't yet hooking it, so X ends the run and gives the rope back" {
+  set_time_limit(3m)
+  tab = start()
+  swing_from_stake(tab, true)
+  (stake, stood) = (position_of(tab, ".post-4"), surveyor(tab))
+  tab.press("z")
+  tab.point_at(map(), abu()[1].x, abu()[1].y - 0.5)
+  tab.pointer_down()
+  tab.pointer_up()
+  wait(100ms)
+  tab.press("x")
+  wait(4s)
+  expect 0.0 < surveyor(tab).distance_to(stood) < 1.0
+  expect_ring(tab, stake, 8)
+  expect tab.texts(css(".knot[aria-pressed=true]")) == ["8"]
+}
+
 test "a running rope comes back running" {
   set_time_limit(3m)
   tab = start()
@@ -204,6 +215,18 @@ test "if she skids off the ring before the stake is back, its knot hauls her in 
   tab.press("x")
   expect surveyor(tab) == feet and tab.is_enabled("Lock")
   _ = expect_rope(tab, stake, 10)
+  expect tab.texts(css(".count")) == ["10"]
   tab.click("Lock at knot 8")
   expect surveyor(tab).distance_to(stake).is_near(8.0, 0.002)
+}
+
+test "from beyond the rope's end, the stake comes back alone and she stays where she is" {
+  set_time_limit(3m)
+  tab = start()
+  swing_from_stake(tab, true)
+  tab.press("z")
+  run_to(tab, 20.0, 14.0)
+  feet = surveyor(tab)
+  tab.press("x")
+  expect surveyor(tab) == feet and tab.count(css(".post-4")) == 1 and tab.count(css(".rope")) == 0
 }
