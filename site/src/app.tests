@@ -92,6 +92,18 @@ test "leaving a survey half done asks first" {
   expect tab.is_visible("Corner 1 of 10")
 }
 
+test "leaving asks first if a stake is waiting to be put back, and it's still there if she stays" {
+  tab = start()
+  tab.click("Drop stake")
+  stake = position_of(tab, ".post-4")
+  tab.press("z")
+  tab.click("Survey Nekhen")
+  expect tab.count(role(:dialog)) == 1
+  tab.click("Stay")
+  tab.press("x")
+  expect position_of(tab, ".post-4") == stake
+}
+
 fn carve_an_arc(tab: BrowserTab) {
   hook(tab, 3)
   tab.click("Lock at knot 11")
