@@ -1,5 +1,7 @@
 import test_tabs { BrowserTab, becomes_true, css, open_blank_tab, open_tab, role, wait }
-import ./playing { abu, botch, hook, is_at_rest, map, position_of, run_to, stake_and_finish, start }
+import ./playing {
+  abu, botch, hook, is_at_rest, map, position_of, run_to, set_off, stake_and_finish, start,
+}
 import ./vector { Vector }
 
 with test_tabs
@@ -125,7 +127,7 @@ test "the browser asks before a reload loses her stakes" {
   expect tab.browser_messages() == ["Leave site?"]
 }
 
-type Stage = demonstration | untouched | carved | staked | all_staked | judged
+type Stage = demonstration | untouched | ran_about | carved | staked | pulled | all_staked | judged
 type Exit = village | reload
 
 test "each way of leaving asks first, just if there's work to lose" {
@@ -134,15 +136,17 @@ test "each way of leaving asks first, just if there's work to lose" {
   tab = if stage == :demonstration { open_tab("/") } else { start() }
   match stage {
     :demonstration | :untouched => {}
+    :ran_about => set_off(tab)
     :carved => carve_an_arc(tab)
-    :staked => tab.click("Drop stake")
+    :staked | :pulled => tab.click("Drop stake")
     :all_staked | :judged => botch(tab)
   }
 
+  if stage == :pulled { tab.press("z") }
   if stage == :judged { tab.click("Call farmers") }
   if exit == :village { tab.click("Survey Iunu") } else { tab.reload() }
   questions = tab.count(role(:dialog)) + tab.browser_messages().size
-  expect questions == if stage is :carved | :staked | :all_staked { 1 } else { 0 }
+  expect questions == if stage is :carved | :staked | :pulled | :all_staked { 1 } else { 0 }
 }
 
 test "another flood brings other fields, even if the score couldn't be saved" {

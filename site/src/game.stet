@@ -51,8 +51,7 @@ live posts = @survey.posts
 live is_complete = @survey.is_complete()
 
 // A survey isn't saved, so each way of leaving one asks first if this is true.
-live has_work =
-  @phase == :surveying and (@survey.stake_count() > 0 or not @survey.grooves.all.is_empty())
+live has_work = @phase == :surveying and @survey.has_work()
 
 // The page opens with the master in mid-swing.
 fn opening_scene() -> Survey { master.survey_for(opening_flood.estate(), 9.0) }

@@ -123,6 +123,9 @@ pub fn Survey.is_complete(self) -> Bool { @posts.size == @estate.record.landmark
 pub fn Survey.hooked_post(self) -> Size? { @posts.find(try @runner.tether.rope?.anchor) }
 pub fn Survey.clock(self) -> Seconds { @seconds.to_int_clamped(0, 1_000_000) }
 
+// Whether leaving now would lose anything that she has made.
+pub fn Survey.has_work(self) -> Bool { @stake_count() > 0 or not @grooves.all.is_empty() }
+
 pub fn Survey.stakes(self) -> List<Stake> {
   claim result.map(stake => stake.spot) == @posts[@estate.record.stone_count..]
   claim result.map(stake => stake.seconds) == @times
@@ -238,6 +241,9 @@ pub fn Survey.pull_stake(edit self) {
   claim @posts == (old @posts)[..max(old @posts.size - 1, @estate.record.stone_count)]
   claim @times == (old @times)[..max(old @times.size - 1, 0)]
   claim identical(@elapsed, old @elapsed)
+
+  // It's still hers to lose.
+  claim @has_work() == old @has_work()
 
   // The stake is remembered after any others, with her rope just if that was on it.
   spec spot = old @posts[@posts.size - 1]

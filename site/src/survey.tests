@@ -418,6 +418,18 @@ test "whatever she does, the clock starts when she first moves" (moves: List<Mov
   }
 }
 
+test "whatever she does, she has work to lose from her first stake or arc on, and none before" (
+  moves: List<Move>,
+) {
+  var survey = Survey(two_fields()), has_marked = false
+  survey.runner.tether.move_to(at(4.0, 9.0))
+  for move in moves {
+    make(edit survey, move)
+    if survey.posts.size > 4 or not survey.grooves.all.is_empty() { has_marked = true }
+    expect survey.has_work() == has_marked
+  }
+}
+
 test "whatever she does in crowded mud, this corner's arcs only grow" (moves: List<Move>) {
   var survey = Survey(two_fields())
   scratches = List.filled_by(77, i => Ring { center: Vector { x: F64(i) }, radius: 1.0 })
