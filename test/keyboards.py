@@ -19,6 +19,15 @@ PROMISED = {
 PLACES = [f"Key{letter}" for letter in PROMISED] + ["KeyY", "Comma"]
 
 LOOK = """
+async function start_over() {
+  await click("Survey Abu")
+  for (const answer of all("dialog button")) if (answer.textContent == "Leave") answer.click()
+  await settle()
+
+  // After a question, the first frame only notes the time.
+  await play(1)
+}
+
 async function look() {
   await settle()
   const place = figure => figure.getAttribute("transform").match(/[-\\d.]+/g).map(Number)
@@ -38,8 +47,8 @@ def setUpModule():
 
 def get_ready():
     """Leaves her at rest a few knots from stake 1, with the rope locked on it at 6, and stake 2 pulled up."""
-    pull = "Pull up the last stake"
-    for labels in [pull, pull, "Survey Abu", "Drop stake"], ["Drop stake", pull, "Hook", "Lock at knot 6"]:
+    tab.run("start_over()")
+    for labels in ["Drop stake"], ["Drop stake", "Pull up the last stake", "Hook", "Lock at knot 6"]:
         for label in labels:
             tab.run(f'click("{label}")')
         tab.down("ArrowRight", "ArrowRight")

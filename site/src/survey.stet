@@ -124,7 +124,9 @@ pub fn Survey.hooked_post(self) -> Size? { @posts.find(try @runner.tether.rope?.
 pub fn Survey.clock(self) -> Seconds { @seconds.to_int_clamped(0, 1_000_000) }
 
 // Whether leaving now would lose anything that she has made.
-pub fn Survey.has_work(self) -> Bool { @stake_count() > 0 or not @grooves.all.is_empty() }
+pub fn Survey.has_work(self) -> Bool {
+  @stake_count() > 0 or not @pulled.is_empty() or not @grooves.all.is_empty()
+}
 
 pub fn Survey.stakes(self) -> List<Stake> {
   claim result.map(stake => stake.spot) == @posts[@estate.record.stone_count..]

@@ -214,6 +214,7 @@ test "another survey has nothing to put back" {
   tab.press("z")
   expect tab.is_enabled(put_back)
   tab.click("Survey Nekhen")
+  tab.click("Leave")
   posts = tab.count(css(".post"))
   expect tab.is_disabled(put_back)
   tab.press("x")
