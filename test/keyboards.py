@@ -19,6 +19,11 @@ PROMISED = {
 PLACES = [f"Key{letter}" for letter in PROMISED] + ["KeyY", "Comma"]
 
 LOOK = """
+// Only attributes are read here, and layout would be much of the work. The map stays, for the focus.
+const unseen = new CSSStyleSheet()
+unseen.replaceSync("header, aside, .dock, .frame > :not(#map), #map > * { display: none !important }")
+document.adoptedStyleSheets = [unseen]
+
 async function start_over() {
   await click("Survey Abu")
   for (const answer of all("dialog button")) if (answer.textContent == "Leave") answer.click()
