@@ -1,6 +1,6 @@
 import test_tabs { BrowserTab, css, wait }
 import ../flood
-import ../playing { abu, stake_and_finish, start }
+import ../playing { abu, botch, stake_and_finish, start }
 import ../vector { Vector }
 
 with test_tabs
@@ -92,6 +92,14 @@ test "Iunu's first two speeches need no scrolling, and the stakes' misses come a
   expect 0.0 <= shown.y <= speeches[0].y
   expect speeches[1].y + speeches[1].height <= shown.y + shown.height <= 800.0
   expect speeches[8].y + speeches[8].height <= tab.bounding_box(css(".misses")).y
+}
+
+test "the speeches and the stakes' misses have no sideways scroll bar" {
+  tab = start()
+  tab.resize(1280, 800)
+  botch(tab)
+  tab.click("Call farmers")
+  expect not tab.overflows_horizontally(css(".findings"))
 }
 
 test "the goatherd is named as the goatherd, however few the farmers" {
