@@ -1,6 +1,6 @@
 import test_tabs { BrowserTab, css, wait }
 import ../flood
-import ../playing { abu, botch, stake_and_finish, start }
+import ../playing { abu, botch, open, stake_and_finish, start }
 import ../vector { Vector }
 
 with test_tabs
@@ -100,6 +100,43 @@ test "the speeches and the stakes' misses have no sideways scroll bar" {
   botch(tab)
   tab.click("Call farmers")
   expect not tab.overflows_horizontally(css(".findings"))
+}
+
+// Drops stakes wherever she happens to be, until every corner has one.
+fn stake_on_the_run(tab: BrowserTab) {
+  tab.key_down("right")
+  while not tab.is_visible("Call farmers") {
+    wait(200ms)
+    tab.press("enter")
+  }
+
+  tab.key_up("right")
+  wait(1s)
+  tab.click("Call farmers")
+}
+
+test "in a window of any shape, no part of a verdict scrolls sideways or is cut off at the side" {
+  set_time_limit(4m)
+  tab = open(each("/?flood=abu-3", "/?flood=iunu-3"))
+  for has_rival in [false, true] {
+    if has_rival { tab.click("Rematch") }
+    stake_on_the_run(tab)
+    tab.click("Challenge a friend")
+    expect tab.is_visible(css(".winner")) == has_rival
+
+    // The papyrus is at its narrowest in the last two.
+    for (width, height) in [
+      (320, 568), (390, 844), (667, 375), (1024, 768), (1280, 800), (560, 320), (701, 591),
+    ] {
+      tab.resize(width, height)
+      expect not tab.overflows_horizontally(css("html, aside, aside :not(svg, svg *)"))
+      shown = tab.bounding_box(css(".findings"))
+      expect 0.0 <= shown.x and shown.x + shown.width <= F64(width)
+      for box in tab.bounding_boxes(css(".findings :is(p, li, li > *, th, td)")) {
+        expect shown.x <= box.x and box.x + box.width <= shown.x + shown.width
+      }
+    }
+  }
 }
 
 test "the goatherd is named as the goatherd, however few the farmers" {
