@@ -1,5 +1,7 @@
 import test_tabs { BrowserTab, css, role, wait }
-import ./playing { abu, botch, is_at_rest, map, open, position_of, stake_and_finish, the_link }
+import ./playing {
+  abu, botch, is_at_rest, map, open, position_of, set_off, stake_and_finish, surveyor, the_link,
+}
 
 with test_tabs
 
@@ -141,6 +143,44 @@ test "a half-done friendly is asked about before it's left" {
     tab.click("Leave")
     expect shows(tab, :iunu, 3) and tab.address() == "/" and tab.browser_messages() == []
   }
+}
+
+type Pause = hidden_tab | question
+
+test "even in a challenge, the clock pauses with her for a hidden tab or a question" {
+  set_time_limit(3m)
+  pause = each(Pause.all)
+  tab = open(the_link)
+  tab.press("enter")
+  set_off(tab)
+  wait(1s)
+  expect tab.texts(role(:timer)) == ["1:14 to sunset"]
+  if pause == :hidden_tab { tab.hide() } else { tab.click("Survey Iunu") }
+  feet = surveyor(tab)
+  wait(8s)
+  expect surveyor(tab) == feet
+  if pause == :hidden_tab { tab.show() } else { tab.click("Stay") }
+  wait(100ms)
+  expect tab.texts(role(:timer)) == ["1:14 to sunset"]
+  wait(3s)
+  expect tab.texts(role(:timer)) == ["1:11 to sunset"]
+}
+
+test "on a very slow device, she and the clock slow down together" {
+  set_time_limit(3m)
+  runs = [(10, 1500ms), (5, 3s)].map(((frame_rate, time)) => {
+    tab = open(the_link)
+    tab.set_frame_rate(frame_rate)
+    wait(1050ms)  // She sets off between two frames, so that both runs have fifteen.
+    tab.key_down("right")
+    wait(time)
+    expect tab.texts(role(:timer)) == ["1:14 to sunset"]
+    feet = surveyor(tab)
+    tab.close()
+    feet
+  })
+
+  expect runs[0].x > 5.0 and runs[0].distance_to(runs[1]) < 0.01
 }
 
 test "a friendly in one tab uses up the first flood in another, and loses nothing saved there" {
