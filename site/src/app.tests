@@ -1,6 +1,7 @@
 import test_tabs { BrowserTab, becomes_true, css, open_blank_tab, open_tab, role, wait }
 import ./playing {
-  abu, botch, hook, is_at_rest, map, position_of, run_to, set_off, stake_and_finish, start,
+  abu, botch, hook, is_at_rest, map, open, position_of, run_to, set_off, stake_and_finish, start,
+  surveyor,
 }
 import ./vector { Vector }
 
@@ -206,4 +207,41 @@ test "a phone on its side shows the whole map and its controls at once" {
 test "nothing that's pressed at random breaks the page" {
   set_time_limit(3m)
   start().run_random_steps(40)
+}
+
+test "with reduced motion the master keeps still, and the player's surveyor doesn't" {
+  tab = open_blank_tab()
+  tab.set_reduced_motion(true)
+  tab.visit("/")
+  tab.set_frame_rate(10)
+  master = surveyor(tab)
+  wait(3s)
+  expect surveyor(tab) == master
+  tab.click("Take the rope")
+  set_off(tab)
+  expect surveyor(tab).x > 2.0 and surveyor(tab).y == 9.0
+}
+
+test "play resumes at the first village that has no scarab, or else at Abu" {
+  names = ["abu", "nekhen", "waset", "abdju", "iunu"]
+  is_year_over = each(false, true)
+  earned: List<Int> = if is_year_over { [1, 1, 1, 1, 1] } else { [2, 0, 3] }
+  bests =
+    List.filled_by(earned.size, i => "\"{names[i]}\":\{\"scarabs\":{earned[i]},\"seconds\":60}")
+  tab = open("/")
+  tab.store(:local, "progress", `{"bests":{` + bests.join(",") + `}}`)
+  tab.reload()
+  tab.click("Take the rope")
+  expect tab.name_of(css("[aria-current=true]"))
+    == if is_year_over { "Survey Abu" } else { "Survey Nekhen" }
+}
+
+test "dusk begins to fall when the sun has set, and no sooner" {
+  set_time_limit(3m)
+  tab = start()
+  set_off(tab)
+  wait(74s)
+  expect tab.texts(role(:timer)) == ["0:01 to sunset"] and tab.count(css(".dusk.fallen")) == 0
+  wait(1s)
+  expect tab.texts(role(:timer)) == ["The sun has set"] and tab.count(css(".dusk.fallen")) == 1
 }

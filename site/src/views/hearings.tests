@@ -1,6 +1,6 @@
 import test_tabs { BrowserTab, css, wait }
 import ../flood
-import ../playing { abu, botch, open, stake_and_finish, start }
+import ../playing { abu, botch, drawn, open, stake_and_finish, start }
 import ../vector { Vector }
 
 with test_tabs
@@ -145,4 +145,34 @@ test "the goatherd is named as the goatherd, however few the farmers" {
   stake_and_finish(tab, [abu()[4] - Vector { x: 1.5 }, abu()[5]])
   expect heading(tab)[2]
     == "8.4 square knots lost in all. The next scarab takes 4.0 or less. Also, nobody may be angry. The goatherd is angry, and lost the most."
+}
+
+// The shape of a face's wig, and the class that colors its wig and its headband.
+fn dress_of(tab: BrowserTab, owner: Str) -> (Text, Text) {
+  classes = drawn(tab, "{owner} g:has(> .wig)", "class").split(' ').list()
+  colors = classes.first_where(name => name.starts_with("person-")) else panic("it has no colors")
+  (drawn(tab, "{owner} .wig", "d"), colors)
+}
+
+test "the goatherd has Hori's wig and headband, on the map and on the papyrus" {
+  set_time_limit(3m)
+  tab = open("/?flood=iunu-3")
+  stake_on_the_run(tab)
+  for people in [".villagers > g", ".findings li"] {
+    (tiye, hori, goatherd) =
+      ("{people}:nth-child(3)", "{people}:nth-child(4)", "{people}:last-child")
+    expect tab.has_text(css(hori), "Hori") and tab.has_text(css(goatherd), "oatherd")
+    expect dress_of(tab, goatherd) == dress_of(tab, hori)
+      and dress_of(tab, hori) != dress_of(tab, tiye)
+  }
+}
+
+test "after Iunu comes a new year, which is an ordinary survey of Abu" {
+  set_time_limit(3m)
+  tab = open("/?flood=iunu-3")
+  stake_on_the_run(tab)
+  expect tab.texts(css("aside button"))[2..] == ["Flood it again", "A new year"]
+  tab.click("A new year")
+  expect tab.is_visible("Corner 1 of 2") and tab.address() == "/"
+  expect tab.attribute("Survey Abu", "aria-current") == "true"
 }
