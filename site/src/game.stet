@@ -34,9 +34,9 @@ live revealed = storage.slot("revealed", Revealed {})
 
 pub live village = @current_flood.village
 pub live progress = @saved.value
-pub live seconds_taken = @survey.clock()
+pub live seconds_taken = @survey.clock.reading()
 pub live held_rope = @survey.runner.tether.rope
-pub live race_so_far = @rival.map(against => Race(against, @survey.times, @seconds_taken))
+pub live race_so_far = @rival.map(against => Race(against, @survey.stake_times, @seconds_taken))
 
 // The master's fields are shown as soon as she has finished, and the player's once they're judged.
 pub live shown_verdict: Verdict? = match @phase {

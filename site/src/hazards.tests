@@ -28,7 +28,7 @@ test "she can chase a hippo, but can't run through it" {
   hazards = Hazards { hippo_count: 1 }
   var survey = survey_with(hazards), nearest = 99.0
   for _ in 0..500 {
-    hippo = hazards.hippos_at(survey.elapsed)[0]
+    hippo = hazards.hippos_at(survey.clock.since_first_move)[0]
     nearest = min(nearest, survey.runner.position().distance_to(hippo))
     survey.advance(:toward(hippo), 0.02)
   }

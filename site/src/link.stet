@@ -3,7 +3,8 @@
 import ./flood { Flood, FloodNumber }
 import ./land { Spot, X, Y, knot }
 import ./record { Record }
-import ./survey { Seconds, Stake, is_finished }
+import ./stopwatch { Seconds }
+import ./survey { Stake, is_finished }
 import ./village { Village }
 
 pub data Link { flood: Flood, rival: List<Stake>? }

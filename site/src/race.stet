@@ -1,7 +1,7 @@
 // How her survey compares with a rival's, while she works and once she's judged.
 import ./finish { Finish }
 import ./progress { Score }
-import ./survey { Seconds }
+import ./stopwatch { Seconds }
 
 // All that she's told of the rival until she calls the farmers. It has no place in it.
 pub data Race { score: Score, clock: Seconds, stakes_in: Size, lead: Lead? }

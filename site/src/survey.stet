@@ -7,6 +7,7 @@ import ./record { Record }
 import ./ring { Ring }
 import ./rope { Knots, Rope, Tether, is_given_back, is_same_hold, reaches }
 import ./runner { Runner, Steering }
+import ./stopwatch { Seconds, Stopwatch, whole }
 import ./vector { Vector }
 
 const start = Spot { x: knot, y: land.height * knot / 2 }
@@ -20,9 +21,6 @@ const longest_step = 0.01
 // A recorded distance as she has to measure it, which is from her own stake, right or wrong.
 pub data Measure { key post: Size, knots: Knots, ring: Ring }
 
-// A reading of the clock, in whole seconds.
-pub type Seconds = Int where 0 <= it <= 1_000_000
-
 // Where a stake stands, and when it last went in.
 pub data Stake { spot: Spot, seconds: Seconds }
 
@@ -31,14 +29,10 @@ pub type Survey {
   pub readonly runner: Runner,
   pub readonly posts: List<Spot>,
   pub readonly grooves: Grooves = Grooves {},
-
-  // The seconds since her first move, and those that count against her. The two differ only by the
-  // wait since her last stake, which is forgiven unless she pulls that up.
-  pub readonly elapsed: F64 = 0.0,
-  pub readonly seconds: F64 = 0.0,
+  pub readonly clock: Stopwatch = Stopwatch(),
 
   // When each standing stake went in.
-  pub readonly times: List<Seconds> = [],
+  pub readonly stake_times: List<Seconds> = [],
 
   // Where the stakes that can be put back stood, in the order that they were pulled up.
   pub readonly pulled: List<Spot> = [],
@@ -68,28 +62,22 @@ pub type Survey {
   claim if @runner.tether.rope is some(rope) { @posts.has(rope.anchor) }
   claim if @errand is some(post) { post < @posts.size and @runner.tether.rope is none }
   // While there's a corner to stake, the clock has every second since her first move.
-  claim if @posts.size < @estate.record.landmarks.size { identical(@seconds, @elapsed) }
-  // Each stake has a time. The times never go backward, and the last stake's is the survey's.
-  claim @times.size == @posts.size - @estate.record.stone_count
-  claim every i in 1..@times.size { @times[i - 1] <= @times[i] }
-  claim 0.0 <= @seconds <= @elapsed
-  claim if @times.last() is some(latest) {
-    latest <= whole(@seconds)
-      and (if @posts.size == @estate.record.landmarks.size { latest == whole(@seconds) })
+  claim if @posts.size < @estate.record.landmarks.size {
+    identical(@clock.counted, @clock.since_first_move)
   }
-
-spec fn whole(seconds: F64) -> Int { seconds.to_int_clamped(0, 1_000_000) }
-
-proof fn never_turns_back(earlier: F64, later: F64) {
-  require 0.0 <= earlier <= later
-  claim whole(earlier) <= whole(later)
-}
+  // Each stake has a time. The times never go backward, and the last stake's is the survey's.
+  claim @stake_times.size == @posts.size - @estate.record.stone_count
+  claim every i in 1..@stake_times.size { @stake_times[i - 1] <= @stake_times[i] }
+  claim if @stake_times.last() is some(latest) {
+    latest <= whole(@clock.counted)
+      and (if @posts.size == @estate.record.landmarks.size { latest == whole(@clock.counted) })
+  }
 
 // No stake has moved, whether it's standing or waiting to be put back. A rope that was waiting with
 // one is forgotten just if she has hooked another.
 spec fn keeps_stakes(before: Survey, after: Survey) -> Bool {
   after.posts == before.posts
-    and after.times == before.times
+    and after.stake_times == before.stake_times
     and after.pulled == before.pulled
     and after.pulled_rope
       == if after.runner.tether.rope is none { before.pulled_rope } else { none }
@@ -121,7 +109,6 @@ pub fn Survey.new(take estate: Estate) -> Survey {
 pub fn Survey.stake_count(self) -> Int { @posts.size - @estate.record.stone_count }
 pub fn Survey.is_complete(self) -> Bool { @posts.size == @estate.record.landmarks.size }
 pub fn Survey.hooked_post(self) -> Size? { @posts.find(try @runner.tether.rope?.anchor) }
-pub fn Survey.clock(self) -> Seconds { @seconds.to_int_clamped(0, 1_000_000) }
 
 // Whether leaving now would lose anything that she has made.
 pub fn Survey.has_work(self) -> Bool {
@@ -130,12 +117,12 @@ pub fn Survey.has_work(self) -> Bool {
 
 pub fn Survey.stakes(self) -> List<Stake> {
   claim result.map(stake => stake.spot) == @posts[@estate.record.stone_count..]
-  claim result.map(stake => stake.seconds) == @times
+  claim result.map(stake => stake.seconds) == @stake_times
   claim if @is_complete() { is_finished(@estate.record, result) }
 
-  List.filled_by(@times.size, i => Stake {
+  List.filled_by(@stake_times.size, i => Stake {
     spot: @posts[@estate.record.stone_count + i],
-    seconds: @times[i],
+    seconds: @stake_times[i],
   })
 }
 
@@ -226,12 +213,13 @@ pub fn Survey.can_stake(self) -> Bool {
 // She drops the rope and catches hold of the stake, ready to swing from it.
 pub fn Survey.drop_stake(edit self) {
   claim @posts == if old @can_stake() { old @posts + [old @runner.tether.spot] } else { old @posts }
-  claim @times == if old @can_stake() { old @times + [old @clock()] } else { old @times }
+  claim @stake_times
+    == if old @can_stake() { old @stake_times + [old @clock.reading()] } else { old @stake_times }
   claim if old @can_stake() { @pulled.is_empty() } else { keeps_stakes(old self, self) }
-  claim identical(@elapsed, old @elapsed)
+  claim identical(@clock.since_first_move, old @clock.since_first_move)
 
   if not @can_stake() { return }
-  @times.push(@clock())
+  @stake_times.push(@clock.reading())
   @posts.push(@runner.tether.spot)
   @pulled = []
   @pulled_rope = none
@@ -241,8 +229,8 @@ pub fn Survey.drop_stake(edit self) {
 
 pub fn Survey.pull_stake(edit self) {
   claim @posts == (old @posts)[..max(old @posts.size - 1, @estate.record.stone_count)]
-  claim @times == (old @times)[..max(old @times.size - 1, 0)]
-  claim identical(@elapsed, old @elapsed)
+  claim @stake_times == (old @stake_times)[..max(old @stake_times.size - 1, 0)]
+  claim identical(@clock.since_first_move, old @clock.since_first_move)
 
   // It's still hers to lose.
   claim @has_work() == old @has_work()
@@ -267,15 +255,15 @@ pub fn Survey.pull_stake(edit self) {
   if @errand == last { @errand = none }
   @pulled.push(@posts[last])
   @posts.truncate(last)
-  _ = @times.pop()
-  @seconds = @elapsed
+  _ = @stake_times.pop()
+  @clock.count_the_wait()
 }
 
 // The stake that was last pulled up goes in again, where it stood but at the present time.
 pub fn Survey.put_back(edit self) {
   claim if old @pulled.last() is some(latest) {
     @posts == old @posts + [latest]
-      and @times == old @times + [whole(old @elapsed)]
+      and @stake_times == old @stake_times + [whole(old @clock.since_first_move)]
       and @pulled == (old @pulled)[..old @pulled.size - 1]
   } else {
     identical(self, old self)
@@ -283,7 +271,7 @@ pub fn Survey.put_back(edit self) {
 
   // She, the arcs and the clock stay as they are.
   claim @runner.tether.spot == old @runner.tether.spot and identical(@grooves, old @grooves)
-  claim identical(@seconds, old @seconds) and identical(@elapsed, old @elapsed)
+  claim identical(@clock, old @clock)
 
   // She only gets a rope that's waiting with this stake, and an errand ends just if one goes back
   // on.
@@ -300,9 +288,9 @@ pub fn Survey.put_back(edit self) {
   // It never takes a rope from her.
   claim if old @runner.tether.rope is some(held) { @runner.tether.rope == held }
 
-  now = @clock()
+  now = @clock.reading()
   spot = @pulled.pop() else return
-  @times.push(now)
+  @stake_times.push(now)
   @posts.push(spot)
   if @pulled_rope is some(rope) and rope.anchor == spot {
     @runner.tether.hook_again(rope)
@@ -320,9 +308,11 @@ pub proof fn gains_nothing(before: Survey, steering: Steering, wait: F64) {
   claim if pulled_and_put_back(before, steering, wait) returns after {
     after.posts == before.posts
       and after.pulled == before.pulled
-      and (every i, time in before.times { after.times[i] >= time })
-      and after.seconds >= before.seconds
-      and (if before.elapsed > 0.0 { identical(after.seconds, before.elapsed + wait) })
+      and (every i, time in before.stake_times { after.stake_times[i] >= time })
+      and after.clock.counted >= before.clock.counted
+      and (if before.clock.since_first_move > 0.0 {
+        identical(after.clock.counted, before.clock.since_first_move + wait)
+      })
   }
 }
 
@@ -344,21 +334,22 @@ pub fn Survey.advance(edit self, steering: Steering, seconds: F64) {
   claim if old @errand is none { is_same_hold(old @runner.tether.rope, @runner.tether.rope) }
 
   // Once she has begun, nothing stops time.
-  claim if old @elapsed > 0.0 { identical(@elapsed, old @elapsed + seconds) }
+  claim if old @clock.since_first_move > 0.0 {
+    identical(@clock.since_first_move, old @clock.since_first_move + seconds)
+  }
 
   if steering is :along(_) | :dig_in { @errand = none }
   steps = (seconds / longest_step).ceil().to_int_clamped(1, 1000)
   for _ in 0..steps { @step(steering, seconds / F64(steps)) }
 
-  has_begun = @elapsed > 0.0 or @runner.tether.spot != start
-  if not has_begun { return }
-  proof never_turns_back(@seconds, @seconds + seconds)
-  if not @is_complete() { @seconds += seconds }
-  @elapsed += seconds
+  if @clock.has_started() or @runner.tether.spot != start {
+    @clock.run(seconds, counts: not @is_complete())
+  }
 }
 
 fn Survey.step(edit self, steering: Steering, seconds: F64) {
-  claim keeps_stakes(old self, self) and identical(@elapsed, old @elapsed)
+  claim keeps_stakes(old self, self)
+    and identical(@clock.since_first_move, old @clock.since_first_move)
   claim if old @runner.tether.rope is not none { @runner.tether.rope is not none }
   claim if old @errand is none {
     @errand is none and is_same_hold(old @runner.tether.rope, @runner.tether.rope)
@@ -367,7 +358,7 @@ fn Survey.step(edit self, steering: Steering, seconds: F64) {
   (from, ring_before) = (@runner.position(), @runner.taut_ring())
   if @errand is some(post) and from.distance_to(@posts[post].position()) <= throw { @hook(post) }
   heading = @errand.map(post => Steering.toward(@posts[post].position())) else steering
-  @runner.velocity = @estate.hazards.bounce(from, @runner.velocity, @elapsed)
+  @runner.velocity = @estate.hazards.bounce(from, @runner.velocity, @clock.since_first_move)
   @runner.step(heading, @estate.hazards.grip_at(from), seconds)
   if @runner.taut_ring() is some(ring) and ring_before == ring and from != @runner.position() {
     @grooves.carve(ring, from, @runner.position())

@@ -68,7 +68,7 @@ test "the clock runs from her first move to her last stake" {
   stake_at(edit survey, 8.0, 9.0)
   stake_at(edit survey, 14.0, 9.0)
   survey.advance(:coast, 5.0)
-  expect survey.seconds == 3.0
+  expect survey.clock.counted == 3.0
 }
 
 test "a stake that's dropped only to be pulled up again buys no time" {
@@ -79,7 +79,7 @@ test "a stake that's dropped only to be pulled up again buys no time" {
   survey.advance(:toward(Vector { x: 14.0, y: 9.0 }), 9.0)
   survey.pull_stake()
   survey.drop_stake()
-  expect survey.is_complete() and survey.seconds == 10.0
+  expect survey.is_complete() and survey.clock.counted == 10.0
 }
 
 // Abu's first flood, with stake 1 in at 12.9 seconds, and stake 2 at 20 and again at 31.2.
@@ -123,7 +123,7 @@ fn rope_on_stake_1(knots: Knots, is_locked: Bool) -> Rope {
 fn expect_two_scarabs(survey: Survey, seconds: Int, address: Str) {
   finish = Finish(survey.estate, survey.stakes())
   expect finish.score.scarabs == 2 and finish.verdict.total_lost() == 83
-  expect finish.score.seconds == seconds and survey.clock() == seconds
+  expect finish.score.seconds == seconds and survey.clock.reading() == seconds
   expect link.challenge(Flood { village: :abu, number: 3 }, survey.stakes()) == address
 }
 
@@ -313,7 +313,7 @@ test "whatever she does, the clock has every second before her last stake" (move
     make(edit survey, move)
     if move is :run(_) | :rest | :brake { passed += 1.0 }
     if survey.stake_count() > stakes { at_last_stake = passed }
-    expect survey.seconds == if survey.is_complete() { at_last_stake } else { passed }
+    expect survey.clock.counted == if survey.is_complete() { at_last_stake } else { passed }
   }
 }
 
@@ -349,7 +349,8 @@ test "whatever she has done, putting a stake straight back restores all but the 
     again.put_back()
     expect again.posts == survey.posts and again.pulled == survey.pulled
     expect again.runner == survey.runner and again.grooves == survey.grooves
-    expect again.seconds >= survey.seconds and again.times.last() == again.clock()
+    expect again.clock.counted >= survey.clock.counted
+      and again.stake_times.last() == again.clock.reading()
   }
 }
 
@@ -394,7 +395,7 @@ test "whatever she does, her finished survey's link gives back its stakes and it
   expect follow(link.challenge(flood, survey.stakes())) == Link { flood, rival: survey.stakes() }
   finish = Finish(flood.estate(), survey.stakes())
   expect finish.verdict == Verdict(survey.estate, survey.posts)
-  expect finish.score.seconds == survey.clock()
+  expect finish.score.seconds == survey.clock.reading()
 }
 
 test "a survey that takes weeks still has a link" {
@@ -414,7 +415,7 @@ test "whatever she does, the clock starts when she first moves" (moves: List<Mov
       has_moved = true
     }
 
-    expect (survey.seconds > 0.0) == has_moved
+    expect (survey.clock.counted > 0.0) == has_moved
   }
 }
 

@@ -48,7 +48,7 @@ pub view Board() {
         if game.survey.runner.ring() is some(ring) { <Reach ring={ring}/> }
         <Wake pose={game.pose}/>
         <Grooves survey={game.survey}/>
-        <Hippos hazards={game.survey.estate.hazards} seconds={game.survey.elapsed}/>
+        <Hippos hazards={game.survey.estate.hazards} seconds={game.survey.clock.since_first_move}/>
         <Posts/>
         <RopeRunner/>
       }
