@@ -32,14 +32,14 @@ pub spec fn is_same_hold(before: Rope?, after: Rope?) -> Bool {
   }
 }
 
-// What she holds once she's given back her `former` rope, if she was at `spot` and holding `other`.
-pub spec fn is_given_back(held: Rope?, former: Rope, other: Rope?, spot: Spot) -> Bool {
+// What she holds once she's given back her `former` rope, if she was at `spot` with none.
+pub spec fn is_given_back(held: Rope?, former: Rope, spot: Spot) -> Bool {
   if former.is_locked and reaches(former.anchor, former.knots, spot) {
     held == former
   } else if reaches(former.anchor, 14, spot) {
     held is some(rope) and rope.anchor == former.anchor and not rope.is_locked
   } else {
-    held == other
+    held is none
   }
 }
 
@@ -89,7 +89,8 @@ pub fn Tether.hook(edit self, anchor: Spot) {
 // Gives her back a rope that she had, without moving her. So if she has gone beyond the knot at
 // which it was locked, it runs, and if the whole rope wouldn't reach, this does nothing.
 pub fn Tether.hook_again(edit self, former: Rope) {
-  claim @spot == old @spot and is_given_back(@rope, former, old @rope, @spot)
+  proved require @rope is none
+  claim @spot == old @spot and is_given_back(@rope, former, @spot)
 
   if former.is_locked and @spot.is_within(former.knots * knot, former.anchor) {
     @rope = former

@@ -24,6 +24,10 @@ pub data Measure { key post: Size, knots: Knots, ring: Ring }
 // Where a stake stands, and when it last went in.
 pub data Stake { spot: Spot, seconds: Seconds }
 
+// Where a stake stood before it was pulled up. If her rope was on it, that waits with it until she
+// hooks another.
+pub data PulledStake { spot: Spot, rope: Rope? }
+
 pub type Survey {
   pub readonly estate: Frozen<Estate>,
   pub readonly runner: Runner,
@@ -34,11 +38,8 @@ pub type Survey {
   // When each standing stake went in.
   pub readonly stake_times: List<Seconds> = [],
 
-  // Where the stakes that can be put back stood, in the order that they were pulled up.
-  pub readonly pulled: List<Spot> = [],
-
-  // The rope that came up with one of those, until she hooks another.
-  pulled_rope: Rope? = none,
+  // The stakes that can be put back, in the order that they were pulled up.
+  pub readonly pulled: List<PulledStake> = [],
 
   // The post that she has been sent to hook, until she gets there.
   pub readonly errand: Size? = none,
@@ -52,12 +53,19 @@ pub type Survey {
   }
   // Each pulled stake has a corner to go back to, and its place is clear of every other.
   claim @posts.size + @pulled.size <= @estate.record.landmarks.size
-  claim every i, spot in @pulled {
-    (every post in @posts { not reaches(post, 1, spot) })
-      and (every later in i + 1..@pulled.size { not reaches(@pulled[later], 1, spot) })
+  claim every i, stake in @pulled {
+    (every post in @posts { not reaches(post, 1, stake.spot) })
+      and (every later in i + 1..@pulled.size { not reaches(@pulled[later].spot, 1, stake.spot) })
   }
-  // No rope waits with a stake while she has another, so one that comes back was her last.
-  claim if @pulled_rope is some(rope) { @pulled.has(rope.anchor) and @runner.tether.rope is none }
+  // A rope waits with its own stake, and only while she has no other, so it's the last that she
+  // had.
+  claim every i, stake in @pulled {
+    if stake.rope is some(rope) {
+      rope.anchor == stake.spot
+        and @runner.tether.rope is none
+        and (every other in 0..@pulled.size { other == i or @pulled[other].rope is none })
+    }
+  }
   // A rope is always on a post that's standing, and she carries none on an errand.
   claim if @runner.tether.rope is some(rope) { @posts.has(rope.anchor) }
   claim if @errand is some(post) { post < @posts.size and @runner.tether.rope is none }
@@ -78,9 +86,11 @@ pub type Survey {
 spec fn keeps_stakes(before: Survey, after: Survey) -> Bool {
   after.posts == before.posts
     and after.stake_times == before.stake_times
-    and after.pulled == before.pulled
-    and after.pulled_rope
-      == if after.runner.tether.rope is none { before.pulled_rope } else { none }
+    and after.pulled.size == before.pulled.size
+    and (every i, stake in before.pulled {
+      after.pulled[i].spot == stake.spot
+        and after.pulled[i].rope == if after.runner.tether.rope is none { stake.rope } else { none }
+    })
 }
 
 // There's a stake for each lost corner, none is within a knot of a stone or an earlier stake, and
@@ -198,7 +208,10 @@ pub fn Survey.cancel_errand(edit self) {
 
 fn Survey.hook(edit self, post: Size) {
   @runner.tether.hook(@posts[post])
-  if @runner.tether.rope is not none { @pulled_rope = none }
+  if @runner.tether.rope is not none {
+    for edit stake in @pulled { stake.rope = none }
+  }
+
   @errand = none
 }
 
@@ -210,7 +223,7 @@ pub fn Survey.can_stake(self) -> Bool {
   not @is_complete() and not @posts.any(post => @runner.tether.spot.is_within(knot, post))
 }
 
-// She drops the rope and catches hold of the stake, ready to swing from it.
+// The stake goes in at her feet. She stops there, and lets go of any rope that she had.
 pub fn Survey.drop_stake(edit self) {
   claim @posts == if old @can_stake() { old @posts + [old @runner.tether.spot] } else { old @posts }
   claim @stake_times
@@ -222,7 +235,6 @@ pub fn Survey.drop_stake(edit self) {
   @stake_times.push(@clock.reading())
   @posts.push(@runner.tether.spot)
   @pulled = []
-  @pulled_rope = none
   @runner = Runner { tether: Tether(@runner.tether.spot) }
   @errand = none
 }
@@ -241,19 +253,16 @@ pub fn Survey.pull_stake(edit self) {
   claim if old @stake_count() == 0 {
     identical(self, old self)
   } else {
-    @pulled == old @pulled + [spot]
-      and @pulled_rope == if held?.anchor == spot { held } else { old @pulled_rope }
+    @pulled
+      == old @pulled + [PulledStake { spot, rope: if held?.anchor == spot { held } else { none } }]
   }
 
   if @stake_count() == 0 { return }
   last = @posts.size - 1
-  if @hooked_post() == last {
-    @pulled_rope = @runner.tether.rope
-    @runner.tether.let_go()
-  }
-
+  rope = if @hooked_post() == last { @runner.tether.rope } else { none }
+  if rope is not none { @runner.tether.let_go() }
   if @errand == last { @errand = none }
-  @pulled.push(@posts[last])
+  @pulled.push(PulledStake { spot: @posts[last], rope })
   @posts.truncate(last)
   _ = @stake_times.pop()
   @clock.count_the_wait()
@@ -262,7 +271,7 @@ pub fn Survey.pull_stake(edit self) {
 // The stake that was last pulled up goes in again, where it stood but at the present time.
 pub fn Survey.put_back(edit self) {
   claim if old @pulled.last() is some(latest) {
-    @posts == old @posts + [latest]
+    @posts == old @posts + [latest.spot]
       and @stake_times == old @stake_times + [whole(old @clock.since_first_move)]
       and @pulled == (old @pulled)[..old @pulled.size - 1]
   } else {
@@ -275,28 +284,22 @@ pub fn Survey.put_back(edit self) {
 
   // She only gets a rope that's waiting with this stake, and an errand ends just if one goes back
   // on.
-  claim if old @pulled_rope is some(former) and old @pulled.last() == former.anchor {
-    is_given_back(@runner.tether.rope, former, none, @runner.tether.spot)
+  claim if old @pulled.last()?.rope is some(former) {
+    is_given_back(@runner.tether.rope, former, @runner.tether.spot)
       and @errand
         == if reaches(former.anchor, 14, @runner.tether.spot) { none } else { old @errand }
   } else {
-    @runner.tether.rope == old @runner.tether.rope
-      and @errand == old @errand
-      and @pulled_rope == old @pulled_rope
+    @runner.tether.rope == old @runner.tether.rope and @errand == old @errand
   }
 
   // It never takes a rope from her.
   claim if old @runner.tether.rope is some(held) { @runner.tether.rope == held }
 
   now = @clock.reading()
-  spot = @pulled.pop() else return
+  stake = @pulled.pop() else return
   @stake_times.push(now)
-  @posts.push(spot)
-  if @pulled_rope is some(rope) and rope.anchor == spot {
-    @runner.tether.hook_again(rope)
-    @pulled_rope = none
-  }
-
+  @posts.push(stake.spot)
+  if stake.rope is some(rope) { @runner.tether.hook_again(rope) }
   if @runner.tether.rope is not none { @errand = none }
 }
 
@@ -307,7 +310,7 @@ pub proof fn gains_nothing(before: Survey, steering: Steering, wait: F64) {
 
   claim if pulled_and_put_back(before, steering, wait) returns after {
     after.posts == before.posts
-      and after.pulled == before.pulled
+      and after.pulled.map(stake => stake.spot) == before.pulled.map(stake => stake.spot)
       and (every i, time in before.stake_times { after.stake_times[i] >= time })
       and after.clock.counted >= before.clock.counted
       and (if before.clock.since_first_move > 0.0 {
