@@ -49,7 +49,8 @@ fn swing_past(edit survey: Survey, corner: Vector) {
 fn obey_scribe(village: Village, seed: Int) {
   var survey = Survey(Estate { ..flood.recede(village, seed), hazards: Hazards {} })
   for _ in 0..100 {
-    corner = (survey.estate.record.landmarks.get(survey.posts.size) else break).spot.position()
+    corner =
+      (survey.estate.record.landmarks.get(survey.posts.spots.size) else break).spot.position()
     advice = advise(survey)
     expect advice is not :pull_stake | :call_farmers
     match advice {

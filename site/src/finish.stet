@@ -1,8 +1,8 @@
 // A finished survey, as it's judged. That goes by the land and the stakes alone.
 import ./flood { Estate }
 import ./land { Spot, knot, squared_gap }
+import ./posts { Stake }
 import ./progress { Score }
-import ./survey { Stake }
 import ./verdict { Verdict }
 
 pub type Finish {

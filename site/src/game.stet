@@ -36,7 +36,9 @@ pub live village = @current_flood.village
 pub live progress = @saved.value
 pub live seconds_taken = @survey.clock.reading()
 pub live held_rope = @survey.runner.tether.rope
-pub live race_so_far = @rival.map(against => Race(against, @survey.stake_times, @seconds_taken))
+
+pub live race_so_far =
+  @rival.map(against => Race(against, @survey.posts.stake_times, @seconds_taken))
 
 // The master's fields are shown as soon as she has finished, and the player's once they're judged.
 pub live shown_verdict: Verdict? = match @phase {
@@ -47,7 +49,7 @@ pub live shown_verdict: Verdict? = match @phase {
 
 // These change far less often than the survey does, so a verdict isn't worked out on every frame.
 live estate = @survey.estate
-live posts = @survey.posts
+live posts = @survey.posts.spots
 live is_complete = @survey.is_complete()
 
 // A survey isn't saved, so each way of leaving one asks first if this is true.

@@ -3,8 +3,8 @@ import ./finish { Finish }
 import ./flood { Estate, Field }
 import ./land { Spot }
 import ./link { Link }
+import ./posts { Stake }
 import ./record { Clue, Landmark, Record }
-import ./survey { Stake }
 import ./vector { Vector }
 
 // The spot that's this many knots east and south of the land's corner.

@@ -2,9 +2,9 @@
 // whole before any of it is used.
 import ./flood { Flood, FloodNumber }
 import ./land { Spot, X, Y, knot }
+import ./posts { Stake, is_finished }
 import ./record { Record }
 import ./stopwatch { Seconds }
-import ./survey { Stake, is_finished }
 import ./village { Village }
 
 pub data Link { flood: Flood, rival: List<Stake>? }

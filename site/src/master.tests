@@ -7,7 +7,7 @@ test "the record and the rope are enough to survey any village well" (village: V
   set_time_limit(240s)
   survey = survey_for(flood.recede(village, seed), 900.0)
   expect survey.is_complete()
-  expect Verdict(survey.estate, survey.posts).scarabs() == 3
+  expect Verdict(survey.estate, survey.posts.spots).scarabs() == 3
 }
 
 test "she doesn't come to rest a hair short of where she's carving to" {

@@ -46,7 +46,7 @@ test "a stake is refused within a knot of a stone or another stake, and no farth
   stake_at(edit survey, x, 10.0)
   expect survey.stake_count() == 1
   stake_at(edit survey, x, 10.01)
-  expect survey.posts[4..] == [at(8.0, 9.0), at(x, 10.01)]
+  expect survey.posts.spots[4..] == [at(8.0, 9.0), at(x, 10.01)]
 }
 
 test "pulling up a stake frees her from it, and stones stay put" {
@@ -57,7 +57,7 @@ test "pulling up a stake frees her from it, and stones stay put" {
   survey.pull_stake()
   survey.pull_stake()
   survey.advance(:coast, 1.0)
-  expect survey.runner.tether.rope is none and survey.posts.size == 4
+  expect survey.runner.tether.rope is none and survey.posts.spots.size == 4
 }
 
 test "the clock runs from her first move to her last stake" {
@@ -153,7 +153,7 @@ test "stakes come back one at a time, the last pulled first, and the last stops 
   survey.pull_stake()
   survey.advance(:coast, 5.0)
   survey.put_back()
-  expect survey.posts[4..] == [at(5.0, 14.0)]
+  expect survey.posts.spots[4..] == [at(5.0, 14.0)]
   survey.advance(:coast, 2.0)
   survey.put_back()
   survey.advance(:coast, 5.0)
@@ -166,11 +166,11 @@ test "a dropped stake forgets those that were pulled up, but a refused one doesn
   survey.pull_stake()
   stake_at(edit survey, 13.5, 5.4)
   survey.put_back()
-  expect survey.posts[4..] == [at(5.0, 14.0)]
+  expect survey.posts.spots[4..] == [at(5.0, 14.0)]
   survey.pull_stake()
   stake_at(edit survey, 5.0, 13.5)
   survey.put_back()
-  expect survey.posts[4..] == [at(5.0, 13.5)] and survey.pulled.is_empty()
+  expect survey.posts.spots[4..] == [at(5.0, 13.5)] and survey.posts.pulled.is_empty()
 }
 
 test "her rope goes back on its stake as it was, even if she has set off for another post" {
@@ -203,7 +203,7 @@ test "once she has hooked another post the stake comes back alone, and she keeps
 
   before = copy survey
   survey.put_back()
-  expect survey.posts[4..] == [at(5.0, 14.0)]
+  expect survey.posts.spots[4..] == [at(5.0, 14.0)]
   expect survey.runner == before.runner and survey.errand == before.errand
 }
 
@@ -248,7 +248,7 @@ test "beyond the locked knot her rope goes back on running, and beyond its end n
   if each(false, true) { survey.send_to(ankh) }
   before = copy survey
   survey.put_back()
-  expect survey.posts[4..] == [at(5.0, 14.0)] and survey.runner.tether.spot == at(x, 14.0)
+  expect survey.posts.spots[4..] == [at(5.0, 14.0)] and survey.runner.tether.spot == at(x, 14.0)
   if rope is none {
     expect survey.runner == before.runner and survey.errand == before.errand
   } else {
@@ -286,7 +286,7 @@ fn make(edit survey: Survey, move: Move) {
     :brake => survey.advance(:dig_in, 1.0)
     :work_rope => survey.work_rope()
     :lock(knots) => survey.lock_at(knots)
-    :fetch(post) => survey.send_to(Int(post) % survey.posts.size)
+    :fetch(post) => survey.send_to(Int(post) % survey.posts.spots.size)
     :stake => survey.drop_stake()
     :pull => survey.pull_stake()
     :put_back => survey.put_back()
@@ -347,10 +347,10 @@ test "whatever she has done, putting a stake straight back restores all but the 
     var again = copy survey
     again.pull_stake()
     again.put_back()
-    expect again.posts == survey.posts and again.pulled == survey.pulled
+    expect again.posts.spots == survey.posts.spots and again.posts.pulled == survey.posts.pulled
     expect again.runner == survey.runner and again.grooves == survey.grooves
     expect again.clock.counted >= survey.clock.counted
-      and again.stake_times.last() == again.clock.reading()
+      and again.posts.stake_times.last() == again.clock.reading()
   }
 }
 
@@ -359,8 +359,8 @@ test "whatever she does, a stake brings back no rope but her last, and takes non
 ) {
   var survey = with_one_stake()
   if each(false, true) { stake_at(edit survey, 12.0, 7.0) }
-  survey.hook(survey.posts.size - 1)
-  var last_anchor = survey.posts.last()
+  survey.hook(survey.posts.spots.size - 1)
+  var last_anchor = survey.posts.spots.last()
   survey.pull_stake()
   for move in moves {
     make(edit survey, move)
@@ -368,7 +368,7 @@ test "whatever she does, a stake brings back no rope but her last, and takes non
     if held is some(rope) { last_anchor = rope.anchor }
 
     var later = copy survey
-    for _ in survey.pulled {
+    for _ in survey.posts.pulled {
       later.put_back()
       given = later.runner.tether.rope
       expect given == held or (held is none and given?.anchor == last_anchor)
@@ -394,7 +394,7 @@ test "whatever she does, her finished survey's link gives back its stakes and it
   expect survey.is_complete()
   expect follow(link.challenge(flood, survey.stakes())) == Link { flood, rival: survey.stakes() }
   finish = Finish(flood.estate(), survey.stakes())
-  expect finish.verdict == Verdict(survey.estate, survey.posts)
+  expect finish.verdict == Verdict(survey.estate, survey.posts.spots)
   expect finish.score.seconds == survey.clock.reading()
 }
 
@@ -426,7 +426,7 @@ test "whatever she does, she has work to lose from her first stake or arc on, an
   survey.runner.tether.move_to(at(4.0, 9.0))
   for move in moves {
     make(edit survey, move)
-    if survey.posts.size > 4 or not survey.grooves.all.is_empty() { has_marked = true }
+    if survey.posts.spots.size > 4 or not survey.grooves.all.is_empty() { has_marked = true }
     expect survey.has_work() == has_marked
   }
 }

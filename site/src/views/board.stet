@@ -66,7 +66,7 @@ fn press(event: PointerEvent) {
 view Posts() {
   live measures = game.survey.measures()
 
-  for post, spot in game.survey.posts key post {
+  for post, spot in game.survey.posts.spots key post {
     <g
       class="post post-{post}"
       transform={stand_at(spot.position())}

@@ -46,7 +46,7 @@ pub view Dock() {
       aria-label="Put the stake back"
       data-tip="Put the stake back"
       data-tip-keys="X"
-      disabled={game.survey.pulled.is_empty()}
+      disabled={game.survey.posts.pulled.is_empty()}
       on.use={game.put_back()}
     >
       <Icon name={icons.redo_2}/>

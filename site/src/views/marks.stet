@@ -47,8 +47,8 @@ fn boundaries_of(survey: Survey) -> Text {
   var path = ""
   for field in survey.estate.fields {
     for i, corner in field.corners {
-      from = survey.posts.get(corner) else continue
-      to = survey.posts.get(field.corners[(i + 1) % field.corners.size]) else continue
+      from = survey.posts.spots.get(corner) else continue
+      to = survey.posts.spots.get(field.corners[(i + 1) % field.corners.size]) else continue
       path.add("M {pair(from.position())} L {pair(to.position())} ")
     }
   }
