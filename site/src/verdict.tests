@@ -11,9 +11,11 @@ fn staked(middle: Spot, last: Spot) -> Verdict {
   Verdict(estate, estate.record.landmarks[..4].map(stone => stone.spot) + [middle, last])
 }
 
-fn losses(verdict: Verdict) -> List<Int> {
-  (verdict.farmers + [verdict.goatherd]).map(hearing => hearing.complaint.lost)
-}
+fn losses(verdict: Verdict) -> List<Int> { verdict.hearings.map(hearing => hearing.complaint.lost) }
+
+fn farmer(field: Size, mood: Mood) -> Objector { Objector { person: :farmer(field), mood } }
+
+const furious_goatherd = Objector { person: :goatherd, mood: :furious }
 
 test "a perfect survey earns three scarabs" {
   verdict = staked(at(8.0, 9.0), at(14.0, 9.0))
@@ -23,13 +25,13 @@ test "a perfect survey earns three scarabs" {
 test "a stake on the wrong side of a boundary gives one farmer's ground to the other" {
   verdict = staked(at(10.0, 9.0), at(14.0, 9.0))
   expect losses(verdict) == [0, 80, 0] and verdict.scarabs() == 2
-  expect verdict.farmers[0].complaint.gained == 80
+  expect verdict.hearings[0].complaint.gained == 80
 }
 
 test "staking too wide pleases the farmers, and robs the goatherd" {
   verdict = staked(at(8.0, 9.0), at(18.0, 9.0))
   expect losses(verdict) == [0, 0, 160] and verdict.scarabs() == 1
-  expect verdict.goatherd.complaint.mood == :furious
+  expect verdict.hearings[2].person == :goatherd and verdict.hearings[2].complaint.mood == :furious
 }
 
 test "an allowance may be used to the full" {
@@ -51,27 +53,29 @@ test "a furious farmer leaves one scarab, though the total allows three" {
   verdict = iunu_with([(6, at(20.5, 5.3))])
   expect verdict.allowances() == [960, 400, 160]
   expect losses(verdict) == [0, 0, 0, 157, 0, 0, 0, 0, 0] and verdict.scarabs() == 1
-  expect verdict.shortfall() == Shortfall { objector: 3 }
+  expect verdict.shortfall() == Shortfall { objector: farmer(3, :furious) }
 }
 
 test "an angry farmer leaves two scarabs, and one who grumbles leaves three" {
   (angry, grumbling) = (iunu_with([(6, at(21.7, 3.5))]), iunu_with([(6, at(21.7, 3.47))]))
   expect losses(angry)[3] == 60 and angry.scarabs() == 2
   expect losses(grumbling)[3] == 59 and grumbling.scarabs() == 3
-  expect angry.shortfall() == Shortfall { objector: 3 } and grumbling.shortfall() == Shortfall {}
+  expect angry.shortfall() == Shortfall { objector: farmer(3, :angry) }
+  expect grumbling.shortfall() == Shortfall {}
 }
 
 test "the goatherd's fury costs as much as a farmer's" {
   verdict = iunu_with([(6, at(25.0, 0.0))])
-  expect verdict.farmers.all(farmer => farmer.complaint.mood == :delighted)
+  expect verdict.hearings[..8].all(hearing => hearing.complaint.mood == :delighted)
   expect losses(verdict)[8] == 156 and verdict.scarabs() == 1
-  expect verdict.shortfall() == Shortfall { objector: 8 }
+  expect verdict.shortfall() == Shortfall { objector: furious_goatherd }
 }
 
 test "two angry farmers cost no more than one" {
   verdict = iunu_with([(6, at(21.0, 4.0)), (10, at(4.0, 13.0))])
   expect losses(verdict)[3..5] == [98, 119] and verdict.total_lost() == 217
-  expect verdict.scarabs() == 2 and verdict.shortfall() == Shortfall { allowance: 160, objector: 4 }
+  expect verdict.scarabs() == 2
+    and verdict.shortfall() == Shortfall { allowance: 160, objector: farmer(4, :angry) }
 }
 
 test "a mood that doesn't bar the next scarab isn't held against the survey" {
@@ -82,25 +86,33 @@ test "a mood that doesn't bar the next scarab isn't held against the survey" {
 
 // A verdict in which the farmers, and last the goatherd, have lost this many tenths.
 fn having_lost(tenths: [Int]) -> Verdict {
-  var farmers = tenths.map(lost => {
-    outline = Polygon { corners: [] }
-    patch = Patch { outline, area: F64(lost) / 10.0, was_owned: true, is_owned: false }
-    Hearing { complaint: Complaint([patch]), lost_ground: [] }
+  nowhere = Polygon { corners: [] }
+  fields = List.filled(tenths.size - 1, nowhere)
+  hearings = List.filled_by(tenths.size, i => {
+    person: Person = if i < fields.size { :farmer(i) } else { :goatherd }
+    patch = Patch {
+      outline: nowhere,
+      area: F64(tenths[i]) / 10.0,
+      was_owned: true,
+      is_owned: false,
+    }
+
+    Hearing { person, complaint: Complaint([patch]), lost_ground: [] }
   })
 
-  goatherd = farmers.pop() else panic("there's no goatherd")
-  Verdict { true_fields: [], staked_fields: [], farmers, goatherd }
+  Verdict { true_fields: fields, staked_fields: fields, hearings }
 }
 
 test "in a tie, the first on the papyrus is named" {
-  expect having_lost([60, 70, 70, 0, 0]).shortfall().objector == 1
-  expect having_lost([0, 0, 150, 150]).shortfall().objector == 2
-  expect having_lost([0, 0, 150, 151]).shortfall().objector == 3
+  expect having_lost([60, 70, 70, 0, 0]).shortfall().objector == farmer(1, :angry)
+  expect having_lost([0, 0, 150, 150]).shortfall().objector == farmer(2, :furious)
+  expect having_lost([0, 0, 150, 151]).shortfall().objector == furious_goatherd
 }
 
 test "a total that just meets the allowance isn't said to be over it" {
-  expect having_lost([60, 0, 0, 0]).shortfall() == Shortfall { objector: 0 }
-  expect having_lost([60, 0, 0, 1]).shortfall() == Shortfall { allowance: 60, objector: 0 }
+  expect having_lost([60, 0, 0, 0]).shortfall() == Shortfall { objector: farmer(0, :angry) }
+  expect having_lost([60, 0, 0, 1]).shortfall()
+    == Shortfall { allowance: 60, objector: farmer(0, :angry) }
 }
 
 fn outlines(estate: Estate, spots: [Spot]) -> List<List<Vector>> {
@@ -141,8 +153,9 @@ test "in every village, everyone complains of their own ground" (seed: u32, care
 
     verdict = Verdict(estate, posts)
     (before, after) = (outlines(estate, true_spots(estate)), outlines(estate, posts))
-    expect verdict.farmers.size == village.columns * village.rows
-    for i, farmer in verdict.farmers { expect_fair(farmer, [before[i]], [after[i]]) }
-    expect_fair(verdict.goatherd, after, before)
+    fields = village.columns * village.rows
+    expect verdict.hearings.size == fields + 1
+    for i in 0..fields { expect_fair(verdict.hearings[i], [before[i]], [after[i]]) }
+    expect_fair(verdict.hearings[fields], after, before)
   }
 }

@@ -4,9 +4,9 @@ import ../finish { Finish }
 import ../land
 import ../polygon { Polygon }
 import ../vector { Vector }
-import ../verdict { Hearing, Verdict }
+import ../verdict { Hearing, Person, Verdict }
 import ./drawing { points, stand_at }
-import ./people { Face, farmer_names }
+import ./people { Face, label_of }
 
 pub view Fields(verdict: Verdict, rival: Finish?) {
   for i, field in verdict.true_fields key i {
@@ -23,7 +23,7 @@ pub view Fields(verdict: Verdict, rival: Finish?) {
     </pattern>
     <polygon class="true-field" fill="url(#crop-{i})" points={points(field.corners)}/>
   }
-  for i, hearing in verdict.farmers + [verdict.goatherd] key i {
+  for i, hearing in verdict.hearings key i {
     <path class="lost-ground lost-{i}" d={outlines(hearing.lost_ground)}/>
   }
   if rival is some(against) {
@@ -39,23 +39,20 @@ fn outlines(polygons: [Polygon]) -> Text {
 }
 
 pub view Villagers(verdict: Verdict) {
-  for i, hearing in verdict.farmers key i {
-    <Villager
-      name={farmer_names[i]}
-      person={i}
-      hearing={hearing}
-      position={verdict.true_fields[i].middle()}
-    />
+  for i, hearing in verdict.hearings key i {
+    <Villager hearing={hearing} position={home_of(hearing.person, verdict)}/>
   }
-  <Villager
-    name="Goatherd"
-    person={3}
-    hearing={verdict.goatherd}
-    position={Vector { x: F64(land.width) + 0.7, y: 10.0 }}
-  />
 }
 
-view Villager(name: Str, person: Size, hearing: Hearing, position: Vector) {
+// Everyone stands on their own ground, which for the goatherd is the desert's edge.
+fn home_of(person: Person, verdict: Verdict) -> Vector {
+  match person {
+    :farmer(field) => verdict.true_fields[field].middle()
+    :goatherd => Vector { x: F64(land.width) + 0.7, y: 10.0 }
+  }
+}
+
+view Villager(hearing: Hearing, position: Vector) {
   live complaint = hearing.complaint
 
   <g transform={stand_at(position)}>
@@ -65,11 +62,11 @@ view Villager(name: Str, person: Size, hearing: Hearing, position: Vector) {
         class.shaking={@complaint.mood is :angry | :furious}
       >
         <g transform="translate(0 -14) scale(1.3)">
-          <Face mood={@complaint.mood} person={person}/>
+          <Face person={hearing.person} mood={@complaint.mood}/>
         </g>
       </g>
       <rect x="-39" y="14" width="78" height="36" rx="6"/>
-      <text class="name" y="29">{name}</text>
+      <text class="name" y="29">{label_of(hearing.person)}</text>
       <text y="44">"lost {square_knots(@complaint.lost)}"</text>
     </g>
   </g>

@@ -1,14 +1,14 @@
 // The papyrus after a survey, with what everyone has to say about it.
-import ../complaint { Complaint, square_knots }
+import ../complaint { square_knots }
 import ../finish { Finish }
 import ../flood { Flood }
 import ../progress { Score }
-import ../verdict { Scarabs, Verdict }
+import ../verdict { Hearing, Scarabs, Verdict }
 import ../village { Village }
 import ./awards { Awards }
 import ./friendly { Winner }
 import ./misses { Misses }
-import ./people { Face, farmer_names, goatherd_saying, saying }
+import ./people { Face, name_of, saying }
 import ./sundial { clock_time }
 
 table headline(scarabs: Scarabs) -> Str {
@@ -16,10 +16,6 @@ table headline(scarabs: Scarabs) -> Str {
   2    => "A fair survey"
   1    => "Muttering on the dike"
   else => "Uproar in the village"
-}
-
-fn name_of(verdict: Verdict, person: Size) -> Text {
-  if person < verdict.farmers.size { farmer_names[person] } else { "The goatherd" }
 }
 
 pub view Hearings(finish: Finish, rival: Finish?, flood: Flood, is_friendly: Bool) {
@@ -30,7 +26,9 @@ pub view Hearings(finish: Finish, rival: Finish?, flood: Flood, is_friendly: Boo
   </p>
   <div class="findings">
     if rival is some(against) { <Winner hers={finish} rival={against}/> }
-    <Speeches verdict={finish.verdict}/>
+    <ul>
+      for i, hearing in finish.verdict.hearings key i { <Speech hearing={hearing}/> }
+    </ul>
     <Misses hers={finish} rival={rival}/>
   </div>
 }
@@ -46,10 +44,10 @@ view Heading(verdict: Verdict, score: Score, village: Village) {
       if @shortfall.allowance is some(most) {
         " The next scarab takes {square_knots(most)} or less."
       }
-      if @shortfall.objector is some(person) {
-        mood = verdict.complaint_of(person).mood
+      if @shortfall.objector is some(objector) {
+        mood = objector.mood
         if @shortfall.allowance is none { " For the next scarab," } else { " Also," }
-        " nobody may be {mood.name}. {name_of(verdict, person)} is {mood.name}, and lost the most."
+        " nobody may be {mood.name}. {name_of(objector.person)} is {mood.name}, and lost the most."
       }
     </p>
     <p class="time">
@@ -63,35 +61,18 @@ view Heading(verdict: Verdict, score: Score, village: Village) {
   </hgroup>
 }
 
-view Speeches(verdict: Verdict) {
-  <ul>
-    for i, hearing in verdict.farmers key i {
-      <Speech
-        name={farmer_names[i]}
-        person={i}
-        complaint={hearing.complaint}
-        words={saying(hearing.complaint.mood, i)}
-      />
-    }
-    <Speech
-      name="The goatherd"
-      person={3}
-      complaint={verdict.goatherd.complaint}
-      words={goatherd_saying(verdict.goatherd.complaint.mood)}
-    />
-  </ul>
-}
+view Speech(hearing: Hearing) {
+  live complaint = hearing.complaint
 
-view Speech(name: Str, person: Size, complaint: Complaint, words: Str) {
   <li>
     <svg viewBox="-25 -25 50 50" aria-hidden="true">
-      <Face mood={complaint.mood} person={person}/>
+      <Face person={hearing.person} mood={@complaint.mood}/>
     </svg>
     <div>
-      <strong class="mood">"{name} is {complaint.mood.name}"</strong>
-      <q>{words}</q>
+      <strong class="mood">"{name_of(hearing.person)} is {@complaint.mood.name}"</strong>
+      <q>{saying(hearing.person, @complaint.mood)}</q>
       <small class="areas">
-        "Lost {square_knots(complaint.lost)}, gained {square_knots(complaint.gained)}"
+        "Lost {square_knots(@complaint.lost)}, gained {square_knots(@complaint.gained)}"
       </small>
     </div>
   </li>

@@ -150,7 +150,7 @@ test "the goatherd is named as the goatherd, however few the farmers" {
 // The shape of a face's wig, and the class that colors its wig and its headband.
 fn dress_of(tab: BrowserTab, owner: Str) -> (Text, Text) {
   classes = drawn(tab, "{owner} g:has(> .wig)", "class").split(' ').list()
-  colors = classes.first_where(name => name.starts_with("person-")) else panic("it has no colors")
+  colors = classes.first_where(name => name.starts_with("look-")) else panic("it has no colors")
   (drawn(tab, "{owner} .wig", "d"), colors)
 }
 

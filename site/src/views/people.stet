@@ -1,12 +1,47 @@
 // The villagers: their names, their faces and what they have to say.
 import ../complaint { Mood }
+import ../verdict { Person }
 
-pub const farmer_names: List<Text> = [
+const farmer_names: List<Text> = [
   "Nebet", "Paneb", "Tiye", "Hori", "Merit", "Ipuy", "Kiya", "Senbi",
 ]
 
+// How a sentence about them begins.
+pub fn name_of(person: Person) -> Text {
+  match person {
+    :farmer(field) => farmer_names[field]
+    :goatherd => "The goatherd"
+  }
+}
+
+// A label on the map has no room for "The".
+pub fn label_of(person: Person) -> Text {
+  if person == :goatherd { "Goatherd" } else { name_of(person) }
+}
+
+// A wig and a headband, which people.css colors.
+table Look            | wig_length: Int {
+  black_and_gold      | 16
+  white_and_blue      | 6
+  brown_and_turquoise | 16
+  black_and_red       | 6
+}
+
+// The farmers take turns with the looks, and the goatherd borrows the last.
+fn look_of(person: Person) -> Look {
+  match person {
+    :farmer(field) => Look.all[field % Look.all.size]
+    :goatherd => :black_and_red
+  }
+}
+
 // Neighbors in the same mood take turns with its sayings.
-pub fn saying(mood: Mood, farmer: Size) -> Text { farmer_saying(mood, farmer % 4) }
+pub fn saying(person: Person, mood: Mood) -> Text {
+  match person {
+    :farmer(field) => farmer_saying(mood, field % 4)
+    :goatherd => goatherd_saying(mood)
+  }
+}
 
 table farmer_saying(mood: Mood, turn: Int) -> Str {
   :delighted | 0 => "Just as my mother left it. Have some figs!"
@@ -31,7 +66,7 @@ table farmer_saying(mood: Mood, turn: Int) -> Str {
   :furious   | _ => "The flood itself took less!"
 }
 
-pub table goatherd_saying(mood: Mood) -> Str {
+table goatherd_saying(mood: Mood) -> Str {
   :delighted => "Not a goat goes hungry."
   :content   => "The goats can spare a mouthful."
   :grumbling => "Your stakes are nibbling at my pasture."
@@ -48,13 +83,13 @@ table mouth(mood: Mood) -> Str {
 }
 
 // It's about 48 units across, with its middle at the origin.
-pub view Face(mood: Mood, person: Size) {
+pub view Face(person: Person, mood: Mood) {
   live frown = Int(mood) * 9 - 12
-  live wig_length = if person % 2 == 0 { 16 } else { 6 }
+  live look = look_of(person)
 
-  <g class="mood-{mood.name} person-{person % 4}">
+  <g class="mood-{mood.name} look-{@look.name}">
     <circle class="medal" r="24"/>
-    <path class="wig" d="M -17,{@wig_length} V -4 a 17,17 0 0 1 34,0 V {@wig_length} Z"/>
+    <path class="wig" d="M -17,{@look.wig_length} V -4 a 17,17 0 0 1 34,0 V {@look.wig_length} Z"/>
     <path class="head" d="M -12,-11 H 12 V 4 a 12,14 0 0 1 -24,0 Z"/>
     <path class="band" d="M -14,-12 H 14"/>
     for side in [-1, 1] {

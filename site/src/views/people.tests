@@ -2,9 +2,9 @@ import test_tabs { BrowserTab, css }
 import ../playing { corners_in, drawn, numbers_after, upset_iunu }
 
 // A mouth whose middle hangs below its ends smiles, and brows that dip toward the nose frown.
-data Look { smile: F64, is_open: Bool, frown: F64 }
+data Expression { smile: F64, is_open: Bool, frown: F64 }
 
-fn look_of(tab: BrowserTab, face: Str) -> Look {
+fn expression_of(tab: BrowserTab, face: Str) -> Expression {
   lips = drawn(tab, "{face} .mouth", "d")
   points = corners_in(lips)
   ends = (points[0].y + points[points.size - 1].y) / 2.0
@@ -13,7 +13,7 @@ fn look_of(tab: BrowserTab, face: Str) -> Look {
   // One brow is the other's mirror image.
   frown = dip_of(tab, "{face} [transform='scale(1 1)'] .line")
   expect dip_of(tab, "{face} [transform='scale(-1 1)'] .line") == frown
-  Look { smile, is_open: lips.ends_with("Z"), frown }
+  Expression { smile, is_open: lips.ends_with("Z"), frown }
 }
 
 // How far a brow's inner end is below its outer one. It's a level line that's then turned.
@@ -33,13 +33,13 @@ fn dip_of(tab: BrowserTab, brow: Str) -> F64 {
 test "every face shows its owner's mood, on the map and on the papyrus" with test_tabs {
   set_time_limit(4m)
   tab = upset_iunu()
-  var looks = Map<Mood, Look>()
+  var seen = Map<Mood, Expression>()
   for i, line in tab.texts(css(".mood")) {
     mood = Mood.from_name(line.cut_last(' ').1 else "") else panic("that's no mood")
     villager = ".villagers > g:nth-child({i + 1}) .villager"
     for place in [villager, "aside li:nth-child({i + 1})"] {
-      look = look_of(tab, "{place} .mood-{mood.name}")
-      expect looks.get_or_insert(mood, look) == look
+      expression = expression_of(tab, "{place} .mood-{mood.name}")
+      expect seen.get_or_insert(mood, expression) == expression
     }
 
     expect (tab.count(css("{villager} .cheering")) == 1) == (mood == :delighted)
@@ -47,7 +47,7 @@ test "every face shows its owner's mood, on the map and on the papyrus" with tes
   }
 
   // The smile fades and the frown deepens with each mood, and only the extremes open their mouths.
-  faces = Mood.all.map(mood => looks.get(mood) else panic("nobody is {mood.name}"))
+  faces = Mood.all.map(mood => seen.get(mood) else panic("nobody is {mood.name}"))
   [delighted, content, grumbling, angry, furious] = faces else panic("there are five moods")
   expect delighted.smile > content.smile > 0.0 and grumbling.smile == 0.0
   expect 0.0 > angry.smile > furious.smile
@@ -56,7 +56,7 @@ test "every face shows its owner's mood, on the map and on the papyrus" with tes
 }
 
 test "no two moods share a saying" {
-  sayings = Mood.all.flat_map(mood => [0, 1, 2, 3].map(farmer => saying(mood, farmer)))
-    + Mood.all.map(mood => Text(goatherd_saying(mood)))
+  people: List<Person> = [:farmer(0), :farmer(1), :farmer(2), :farmer(3), :goatherd]
+  sayings = Mood.all.flat_map(mood => people.map(person => saying(person, mood)))
   expect Set.of(sayings).size == 25
 }
