@@ -1,8 +1,6 @@
 import test_tabs { BrowserTab, becomes_true, css, open_blank_tab, open_tab, role, wait }
-import ./playing {
-  abu, botch, hook, is_at_rest, map, open, position_of, run_to, set_off, stake_and_finish, start,
-  surveyor,
-}
+import ./playing { abu, botch, hook, open, run_to, set_off, stake_and_finish, start }
+import ./reading { is_at_rest, map, position_of, surveyor }
 import ./vector { Vector }
 
 with test_tabs

@@ -1,22 +1,8 @@
-import test_tabs { BrowserTab, css, role, wait }
-import ./playing {
-  abu, botch, is_at_rest, map, open, position_of, set_off, stake_and_finish, surveyor, the_link,
-}
+import test_tabs { css, role, wait }
+import ./playing { abu, botch, open, set_off, stake_and_finish, the_link }
+import ./reading { is_at_rest, map, says_friendly, shows, surveyor }
 
 with test_tabs
-
-// Whether the map has this flood's stones, and no stakes.
-fn shows(tab: BrowserTab, place: Village, number: FloodNumber) -> Bool {
-  stones = Flood { village: place, number }.estate().record.landmarks[..place.stones]
-  tab.count(css(".post")) == stones.size
-    and stones.size.all_below(
-      i => position_of(tab, ".post-{i}").distance_to(stones[i].spot.position()) < 0.001
-    )
-}
-
-fn says_friendly(tab: BrowserTab) -> Bool {
-  tab.texts(css("aside")).any(words => words.contains("friendly"))
-}
 
 test "a link opens its flood as a friendly, ready for her first move" {
   set_time_limit(3m)

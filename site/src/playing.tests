@@ -1,9 +1,8 @@
-// What page tests do to play the game, and to read its map back.
-import test_tabs { BrowserTab, css, open_tab, wait }
+// What page tests do to play the game.
+import test_tabs { BrowserTab, open_tab, role, wait }
 import ./flood
+import ./reading { map, position_of }
 import ./vector { Vector }
-
-pub fn map() -> Text { css("#map") }
 
 // Where the first village's four stones and two lost corners truly are.
 pub fn abu() -> List<Vector> {
@@ -26,19 +25,6 @@ pub fn start() -> BrowserTab {
   tab
 }
 
-// Reads back where a figure is drawn.
-pub fn position_of(tab: BrowserTab, selector: Str) -> Vector {
-  transform = tab.attribute(css(selector), "transform") else panic("it isn't placed")
-  read_pair(transform.replace("translate(", "").cut(')').0)
-}
-
-pub fn read_pair(text: Str) -> Vector {
-  numbers = text.split(',').list().filter_map(number => number.to_float())
-  Vector { x: numbers[0], y: numbers[1] }
-}
-
-pub fn surveyor(tab: BrowserTab) -> Vector { position_of(tab, ".surveyor") }
-
 pub fn run_to(tab: BrowserTab, x: F64, y: F64) {
   tab.point_at(map(), x, y)
   tab.pointer_down()
@@ -54,43 +40,12 @@ pub fn set_off(tab: BrowserTab) {
   tab.key_up("right")
 }
 
-pub fn is_at_rest(tab: BrowserTab) -> Bool {
-  before = surveyor(tab)
-  wait(200ms)
-  surveyor(tab) == before
-}
-
 pub fn hook(tab: BrowserTab, post: Int) {
   foot = position_of(tab, ".post-{post}")
   tab.point_at(map(), foot.x, foot.y - 0.5)
   tab.pointer_down()
   tab.pointer_up()
   wait(4s)
-}
-
-// The corners in a polygon's points, or in one piece of a path.
-pub fn corners_in(text: Str) -> List<Vector> {
-  text.split(' ').list().filter(word => word.has(',')).map(read_pair)
-}
-
-pub fn drawn(tab: BrowserTab, selector: Str, attribute: Str) -> Text {
-  tab.attribute(css(selector), attribute) else panic("it isn't drawn")
-}
-
-// The arguments of one step of a transform, such as the one that begins "rotate(".
-pub fn numbers_after(opening: Str, transform: Str) -> List<F64> {
-  rest = transform.cut_text(opening).1 else panic("it has no such step")
-  rest.cut(')').0.split(' ').list().filter_map(number => number.to_float())
-}
-
-// Where on the map the middle of each match really shows, after every transform and style.
-pub fn seen_at(tab: BrowserTab, selector: Str) -> List<Vector> {
-  frame = tab.bounding_box(map())
-  view_box = drawn(tab, "#map", "viewBox").split(' ').list().filter_map(word => word.to_float())
-  tab.bounding_boxes(css(selector)).map(box => {
-    pixels = Vector { x: box.x + box.width / 2.0 - frame.x, y: box.y + box.height / 2.0 - frame.y }
-    Vector { x: view_box[0], y: view_box[1] } + pixels * (view_box[2] / frame.width)
-  })
 }
 
 pub fn stake_and_finish(tab: BrowserTab, stakes: [Vector]) {
@@ -123,4 +78,15 @@ pub fn upset_iunu() -> BrowserTab {
   ]
   stake_and_finish(tab, stakes.map(((x, y)) => Vector { x, y }))
   tab
+}
+
+// Presses the button, and gives the path and query of the link that's copied.
+pub fn challenge_from(tab: BrowserTab) -> Text {
+  expect tab.count(role(:field)) == 0
+  tab.click("Challenge a friend")
+  copied = tab.copied() else panic("nothing was copied")
+  expect tab.value("Your link") == copied and tab.is_visible("The link is copied.")
+  (origin, some(rest)) = copied.cut_text("/?") else panic("it has no query")
+  expect origin.starts_with("http")
+  "/?{rest}"
 }

@@ -1,5 +1,6 @@
 import test_tabs { css, wait }
-import ./playing { is_at_rest, open, start, surveyor }
+import ./playing { open, start }
+import ./reading { is_at_rest, surveyor }
 
 with test_tabs
 

@@ -1,5 +1,6 @@
 import test_tabs { becomes_true, css, wait }
-import ../playing { abu, corners_in, drawn, is_at_rest, map, position_of, run_to, start, surveyor }
+import ../playing { abu, run_to, start }
+import ../reading { corners_in, drawn, is_at_rest, map, position_of, surveyor }
 import ../vector { Vector }
 
 with test_tabs

@@ -1,31 +1,11 @@
-import test_tabs { BrowserTab, css, open_tab, role, wait }
+import test_tabs { css, open_tab, wait }
 import ../helpers { follow }
 import ../playing {
-  abu, botch, hook, map, open, position_of, run_to, set_off, stake_and_finish, start, surveyor,
-  the_link,
+  abu, botch, challenge_from, hook, open, run_to, set_off, stake_and_finish, start, the_link,
 }
+import ../reading { expect_stakes, map, position_of }
 
 with test_tabs
-
-// Presses the button, and gives the path and query of the link that's copied.
-fn challenge_from(tab: BrowserTab) -> Text {
-  expect tab.count(role(:field)) == 0
-  tab.click("Challenge a friend")
-  copied = tab.copied() else panic("nothing was copied")
-  expect tab.value("Your link") == copied and tab.is_visible("The link is copied.")
-  (origin, some(rest)) = copied.cut_text("/?") else panic("it has no query")
-  expect origin.starts_with("http")
-  "/?{rest}"
-}
-
-// The link holds the stakes that are on the map, at these times.
-fn expect_stakes(tab: BrowserTab, address: Str, times: [Int]) {
-  stakes = follow(address)?.rival else panic("it has no rival")
-  expect stakes.map(stake => stake.seconds) == times
-  for i, stake in stakes {
-    expect position_of(tab, ".post-{4 + i}").distance_to(stake.spot.position()) < 0.001
-  }
-}
 
 test "a first survey becomes a challenge, and the rival of its own rematch" {
   set_time_limit(3m)
@@ -105,60 +85,4 @@ test "a new flood's number brings a friend to the same land" {
   expect number != 3 and tab.texts(css(".flood")) == ["Abu, flood {number}"]
   friend = open_tab(address, browser: "a friend's")
   expect 4.all_below(i => position_of(friend, ".post-{i}") == position_of(tab, ".post-{i}"))
-}
-
-fn start_with_a_stake_at_12_seconds() -> BrowserTab {
-  tab = start()
-  set_off(tab)
-  run_to(tab, 5.0, 14.0)
-  wait(6s)
-  tab.press("enter")
-  tab
-}
-
-// The verdict is two scarabs for 8.3 lost, and its link has the stakes at these times.
-fn expect_fair_survey(tab: BrowserTab, first: Int, last: Int) {
-  tab.click("Call farmers")
-  expect tab.name_of(css("aside .scarabs")) == "2 of 3 scarabs"
-  expect tab.texts(css(".total"))[0].starts_with("8.3 square knots lost in all.")
-  expect tab.texts(css(".time")) == ["It took 0:{last}."]
-  expect_stakes(tab, challenge_from(tab), [first, last])
-}
-
-test "a stake that's put back from afar is in the link at the time that it went back" {
-  set_time_limit(3m)
-  tab = start_with_a_stake_at_12_seconds()
-  stake = position_of(tab, ".post-4")
-  run_to(tab, 10.0, 10.0)
-  wait(2s)
-  tab.press("z")
-  wait(3s)
-  feet = surveyor(tab)
-  for _ in 0..2 {
-    tab.press("x")
-    expect position_of(tab, ".post-4") == stake and tab.is_visible("Corner 2 of 2")
-    expect surveyor(tab) == feet and tab.count(css(".rope")) == 0
-  }
-
-  run_to(tab, 13.0, 12.6)
-  wait(2s)
-  tab.press("enter")
-  wait(1s)
-  expect_fair_survey(tab, 23, 31)
-}
-
-test "the clock stops when the last stake is put back" {
-  set_time_limit(3m)
-  tab = start_with_a_stake_at_12_seconds()
-  run_to(tab, 13.0, 12.6)
-  wait(13s)
-  tab.press("enter")
-  for _ in 0..2 { tab.press("z") }
-  wait(9s)
-  tab.press("x")
-  expect tab.is_visible("Corner 2 of 2")
-  wait(2s)
-  tab.press("x")
-  wait(5s)
-  expect_fair_survey(tab, 40, 42)
 }

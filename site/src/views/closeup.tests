@@ -1,5 +1,6 @@
 import test_tabs { css }
-import ../playing { abu, corners_in, drawn, hook, position_of, run_to, start }
+import ../playing { abu, hook, run_to, start }
+import ../reading { corners_in, drawn, position_of }
 
 test "two arcs cross on the lost corner, and a close-up shows her feet there" with test_tabs {
   set_time_limit(3m)

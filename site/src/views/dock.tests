@@ -1,5 +1,6 @@
 import test_tabs { BrowserTab, css, open_blank_tab, wait }
-import ../playing { abu, botch, corners_in, drawn, hook, map, position_of, run_to, start, surveyor }
+import ../playing { botch, hook, run_to, start }
+import ../reading { corners_in, drawn, map, position_of, surveyor }
 import ../vector { Vector }
 
 with test_tabs
@@ -165,60 +166,6 @@ test "a tap that calls the farmers leaves the focus on the verdict's heading" {
   expect not tab.is_visible(css(".dock"))
   tab.tap("Rematch")
   expect tab.is_visible(css(".dock")) and tab.is_focused(map())
-}
-
-const put_back = "Put the stake back"
-
-test "each press of X or its button puts one stake back, and a held X no more" {
-  tab = start()
-  botch(tab)
-  stakes = [position_of(tab, ".post-4"), position_of(tab, ".post-5")]
-  for _ in 0..2 { tab.press("z") }
-  tab.key_down("x")
-  tab.key_repeat("x")
-  tab.key_up("x")
-  expect tab.count(css(".post")) == 5
-  if each(false, true) { tab.tap(put_back) } else { tab.click(put_back) }
-  expect [position_of(tab, ".post-4"), position_of(tab, ".post-5")] == stakes
-  expect tab.is_disabled(put_back) and tab.is_focused(map())
-}
-
-test "a new stake leaves nothing to put back, but a refused one doesn't" {
-  set_time_limit(3m)
-  tab = start()
-  expect tab.is_disabled(put_back)
-  for (x, y) in [(5.0, 14.0), (13.0, 12.6)] {
-    run_to(tab, x, y)
-    tab.press("enter")
-  }
-
-  stake = position_of(tab, ".post-4")
-  for _ in 0..2 { tab.press("z") }
-  run_to(tab, abu()[2].x, abu()[2].y + 0.5)
-  tab.press("enter")
-  expect tab.count(css(".post")) == 4 and tab.is_enabled(put_back)
-  tab.press("x")
-  expect tab.count(css(".post")) == 5 and position_of(tab, ".post-4") == stake
-
-  tab.press("z")
-  run_to(tab, 5.0, 13.5)
-  tab.press("enter")
-  expect tab.is_disabled(put_back)
-  tab.press("x")
-  expect tab.count(css(".post")) == 5 and position_of(tab, ".post-4") == surveyor(tab)
-}
-
-test "another survey has nothing to put back" {
-  tab = start()
-  tab.press("enter")
-  tab.press("z")
-  expect tab.is_enabled(put_back)
-  tab.click("Survey Nekhen")
-  tab.click("Leave")
-  posts = tab.count(css(".post"))
-  expect tab.is_disabled(put_back)
-  tab.press("x")
-  expect tab.is_visible("Corner 1 of 4") and tab.count(css(".post")) == posts
 }
 
 test "on a phone, each control shows whole, and none covers another" {

@@ -1,9 +1,8 @@
 import test_tabs { css }
 import ../flood
 import ../offcuts { area_of, covers, ground_lost }
-import ../playing {
-  abu, corners_in, drawn, position_of, seen_at, stake_and_finish, start, upset_iunu,
-}
+import ../playing { abu, stake_and_finish, start, upset_iunu }
+import ../reading { corners_in, drawn, position_of, seen_at }
 
 with test_tabs
 

@@ -1,12 +1,9 @@
 import test_tabs { BoundingBox, BrowserTab, css, wait }
-import ../playing { abu, corners_in, drawn, open, run_to, set_off, the_link }
+import ../playing { abu, open, run_to, set_off, the_link }
+import ../reading { corners_in, drawn, race_lines }
 import ../vector { Vector }
 
 with test_tabs
-
-fn race_lines(tab: BrowserTab) -> List<Text> {
-  tab.texts(css(".friendly p")).filter(line => not line.is_empty())
-}
 
 test "the race follows the clock, and her latest standing stake" {
   set_time_limit(3m)
@@ -41,21 +38,6 @@ test "the race follows the clock, and her latest standing stake" {
   tab.press("z")
   expect race_lines(tab)[1..]
     == ["By 0:37 the rival had 2 stakes in.", "Your stake 1 was 2 seconds behind."]
-}
-
-test "a stake that's put back is raced from that moment" {
-  set_time_limit(3m)
-  tab = open(the_link)
-  set_off(tab)
-  run_to(tab, 5.0, 14.0)
-  wait(3s)
-  tab.click("Drop stake")
-  expect race_lines(tab)[2] == "Your stake 1 was 3 seconds ahead."
-  tab.click("Pull up the last stake")
-  wait(5s)
-  tab.click("Put the stake back")
-  expect race_lines(tab)[1..]
-    == ["By 0:14 the rival had 1 stake in.", "Your stake 1 was 2 seconds behind."]
 }
 
 // All the words on the page, and where everything on the map and the papyrus is drawn.

@@ -1,6 +1,7 @@
 import test_tabs { BrowserTab, css, wait }
 import ../flood
-import ../playing { abu, botch, drawn, open, stake_and_finish, start }
+import ../playing { abu, botch, open, stake_and_finish, start }
+import ../reading { drawn }
 import ../vector { Vector }
 
 with test_tabs

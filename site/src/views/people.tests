@@ -1,5 +1,6 @@
 import test_tabs { BrowserTab, css }
-import ../playing { corners_in, drawn, numbers_after, upset_iunu }
+import ../playing { upset_iunu }
+import ../reading { corners_in, drawn, numbers_after }
 
 // A mouth whose middle hangs below its ends smiles, and brows that dip toward the nose frown.
 data Expression { smile: F64, is_open: Bool, frown: F64 }

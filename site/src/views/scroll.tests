@@ -1,6 +1,7 @@
 import test_tabs { BrowserTab, becomes_true, css, open_blank_tab, wait }
 import ../flood
-import ../playing { drawn, position_of, start }
+import ../playing { start }
+import ../reading { drawn, position_of }
 
 with test_tabs
 
