@@ -90,3 +90,29 @@ pub fn challenge_from(tab: BrowserTab) -> Text {
   expect origin.starts_with("http")
   "/?{rest}"
 }
+
+pub fn open_iunu() -> BrowserTab {
+  tab = start()
+  tab.click("Survey Iunu")
+  tab
+}
+
+// Stakes Iunu's first flood on its corners, but for these stakes, which are numbered from 1.
+pub fn stake_iunu_with(tab: BrowserTab, slips: [(Int, F64, F64)]) {
+  var stakes = flood.recede(:iunu, 3).record.landmarks[5..].map(corner => corner.spot.position())
+  for (stake, x, y) in slips { stakes[stake - 1] = Vector { x, y } }
+  stake_and_finish(tab, stakes)
+}
+
+// Drops stakes wherever she happens to be, until every corner has one.
+pub fn stake_on_the_run(tab: BrowserTab) {
+  tab.key_down("right")
+  while not tab.is_visible("Call farmers") {
+    wait(200ms)
+    tab.press("enter")
+  }
+
+  tab.key_up("right")
+  wait(1s)
+  tab.click("Call farmers")
+}

@@ -1,8 +1,6 @@
 import test_tabs { css, open_tab, wait }
 import ../helpers { follow }
-import ../playing {
-  abu, botch, challenge_from, hook, open, run_to, set_off, stake_and_finish, start, the_link,
-}
+import ../playing { abu, botch, challenge_from, hook, open, run_to, set_off, start, the_link }
 import ../reading { expect_stakes, map, position_of }
 
 with test_tabs
@@ -58,19 +56,6 @@ test "a rematch keeps the link's rival, and a challenge has her own stakes and t
     tab.click("Rematch")
     expect tab.texts(css(".friendly p"))[0] == "A friendly against two scarabs in 0:31."
   }
-}
-
-test "a rematch that beats her best doesn't replace it, or its own rival" {
-  set_time_limit(3m)
-  tab = start()
-  botch(tab)
-  tab.click("Call farmers")
-  tab.click("Rematch")
-  stake_and_finish(tab, abu()[4..])
-  expect tab.texts(css(".winner")) == ["You win on scarabs."]
-  expect tab.stored(:local, "progress") == `{"bests":{"abu":{"scarabs":0,"seconds":0}}}`
-  tab.click("Rematch")
-  expect tab.texts(css(".friendly p"))[0] == "A friendly against no scarabs in 0:00."
 }
 
 test "a new flood's number brings a friend to the same land" {

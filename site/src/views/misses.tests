@@ -1,5 +1,5 @@
-import test_tabs { css, role }
-import ../playing { open, stake_and_finish, the_link }
+import test_tabs { css, role, wait }
+import ../playing { open, open_iunu, stake_and_finish, stake_iunu_with, the_link }
 import ../vector { Vector }
 
 with test_tabs
@@ -13,4 +13,23 @@ test "a screen reader finds the table by its name, and the Tab key reaches it" {
   expect tab.texts(role(:cell)) == ["Stake 1", "0.1", "0.1", "Stake 2", "1.0", "1.0"]
   tab.press("tab")
   expect tab.count(css(".misses:focus-within")) == 1
+}
+
+test "each stake's miss is listed, and one that stands on a farmer is drawn over her" {
+  set_time_limit(4m)
+  tab = open_iunu()
+  stake_iunu_with(tab, [(6, 21.0, 4.0), (10, 4.0, 13.0)])
+  expect tab.texts(css(".flood")) == ["Iunu, flood 3"]
+  expect tab.texts(css(".misses th")) == ["Knots off", "Yours"]
+  expect tab.texts(css(".misses td:first-child")) == List.filled_by(10, i => "Stake {i + 1}")
+  expect tab.texts(css(".misses td:last-child"))
+    == ["0.0", "0.0", "0.0", "0.0", "0.0", "2.2", "0.0", "0.0", "0.0", "3.0"]
+
+  wait(2s)
+  merit = tab.bounding_box(css(".villagers > g:nth-child(5)"))
+  expect tab.bounding_box(css(".post-14 text")).overlaps(merit)
+  expect tab.texts(css(".post-14 text")) == ["10"]
+
+  // SVG paints in order, so whatever comes later is on top.
+  expect tab.count(css(".villagers .villager")) == 9 and tab.count(css(".villagers ~ .post")) == 15
 }

@@ -1,5 +1,5 @@
 import test_tabs { BrowserTab, css }
-import ../playing { upset_iunu }
+import ../playing { open, stake_on_the_run, upset_iunu }
 import ../reading { corners_in, drawn, numbers_after }
 
 // A mouth whose middle hangs below its ends smiles, and brows that dip toward the nose frown.
@@ -60,4 +60,24 @@ test "no two moods share a saying" {
   people: List<Person> = [:farmer(0), :farmer(1), :farmer(2), :farmer(3), :goatherd]
   sayings = Mood.all.flat_map(mood => people.map(person => saying(person, mood)))
   expect Set.of(sayings).size == 25
+}
+
+// The shape of a face's wig, and the class that colors its wig and its headband.
+fn dress_of(tab: BrowserTab, owner: Str) -> (Text, Text) {
+  classes = drawn(tab, "{owner} g:has(> .wig)", "class").split(' ').list()
+  colors = classes.first_where(name => name.starts_with("look-")) else panic("it has no colors")
+  (drawn(tab, "{owner} .wig", "d"), colors)
+}
+
+test "the goatherd has Hori's wig and headband, on the map and on the papyrus" with test_tabs {
+  set_time_limit(3m)
+  tab = open("/?flood=iunu-3")
+  stake_on_the_run(tab)
+  for people in [".villagers > g", ".findings li"] {
+    (tiye, hori, goatherd) =
+      ("{people}:nth-child(3)", "{people}:nth-child(4)", "{people}:last-child")
+    expect tab.has_text(css(hori), "Hori") and tab.has_text(css(goatherd), "oatherd")
+    expect dress_of(tab, goatherd) == dress_of(tab, hori)
+      and dress_of(tab, hori) != dress_of(tab, tiye)
+  }
 }
