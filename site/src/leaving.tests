@@ -29,15 +29,9 @@ test "each way of leaving asks first, just if there's work to lose" {
   if stage == :pulled { tab.press("z") }
   if stage == :judged { tab.click("Call farmers") }
   if exit == :village { tab.click("Survey Iunu") } else { tab.reload() }
-  questions = tab.count(role(:dialog)) + tab.browser_messages().size
-  expect questions == if stage is :carved | :staked | :pulled | :all_staked { 1 } else { 0 }
-}
-
-test "the browser asks before a reload loses her stakes" {
-  tab = start()
-  tab.click("Drop stake")
-  tab.reload()
-  expect tab.browser_messages() == ["Leave site?"]
+  has_work = stage is :carved | :staked | :pulled | :all_staked
+  expect tab.count(role(:dialog)) == if has_work and exit == :village { 1 } else { 0 }
+  expect tab.browser_messages() == if has_work and exit == :reload { ["Leave site?"] } else { [] }
 }
 
 test "leaving a survey half done asks first" {

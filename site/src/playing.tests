@@ -114,5 +114,4 @@ pub fn stake_on_the_run(tab: BrowserTab) {
 
   tab.key_up("right")
   wait(1s)
-  tab.click("Call farmers")
 }

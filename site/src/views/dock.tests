@@ -62,37 +62,6 @@ test "the rope has no knot before its first or after its last" {
   }
 }
 
-test "a second finger works the rope once, while the first steers" {
-  set_time_limit(3m)
-  tab = start()
-  hook(tab, 3)
-  tab.finger_down(map(), 10.0, 12.0)
-  wait(500ms)
-  tab.finger_down("Lock", 20.0, 20.0, finger: 2)
-  tab.finger_up(finger: 2)
-  expect tab.is_enabled("Let go")
-}
-
-test "a tap locks the rope, and no more, while the mouse steers" {
-  set_time_limit(3m)
-  tab = start()
-  hook(tab, 3)
-  tab.point_at(map(), 10.0, 12.0)
-  tab.pointer_down()
-  tab.tap("Lock")
-  expect tab.name_of(css(".work")) == "Let go"
-}
-
-test "a tap counts even if the other thumb lands on the map before it's over" {
-  set_time_limit(3m)
-  tab = start()
-  hook(tab, 3)
-  tab.finger_down("Lock", 20.0, 20.0)
-  tab.finger_down(map(), 10.0, 12.0, finger: 2)
-  tab.finger_up()
-  expect tab.name_of(css(".work")) == "Let go"
-}
-
 // What the other hand does while a finger presses a control.
 type OtherHand = nothing | holds_mouse | holds_map | leaves_map | lands_on_map | rests_on_title
 
@@ -100,8 +69,13 @@ test "a finger works a control just once, whatever the other hand does" {
   set_time_limit(3m)
   other = each(OtherHand.all)
   tab = start()
-  tab.press("enter")
-  tab.press("space")
+  if each(false, true) {
+    hook(tab, 3)
+  } else {
+    tab.press("enter")
+    tab.press("space")
+  }
+
   match other {
     :holds_mouse => {
       tab.point_at(map(), 3.0, 12.0)
@@ -112,10 +86,12 @@ test "a finger works a control just once, whatever the other hand does" {
     :nothing | :lands_on_map => {}
   }
 
+  wait(each(0ms, 500ms))
   tab.finger_down("Lock", 20.0, 20.0)
   if other == :leaves_map { tab.finger_up(finger: 2) }
   if other == :lands_on_map { tab.finger_down(map(), 3.0, 12.0, finger: 2) }
   tab.finger_up()
+  expect tab.is_enabled("Let go")
   wait(500ms)
   expect tab.name_of(css(".work")) == "Let go"
 

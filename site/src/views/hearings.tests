@@ -51,35 +51,33 @@ test "Iunu's first two speeches need no scrolling, and the stakes' misses come a
   expect speeches[8].y + speeches[8].height <= tab.bounding_box(css(".misses")).y
 }
 
-test "the speeches and the stakes' misses have no sideways scroll bar" {
-  tab = start()
-  tab.resize(1280, 800)
-  botch(tab)
-  tab.click("Call farmers")
-  expect not tab.overflows_horizontally(css(".findings"))
+fn expect_no_spill_at_any_size(tab: BrowserTab) {
+  // The papyrus is at its narrowest in the last two.
+  for (width, height) in [
+    (320, 568), (390, 844), (667, 375), (1024, 768), (1280, 800), (560, 320), (701, 591),
+  ] {
+    tab.resize(width, height)
+    expect not tab.overflows_horizontally(css("html, aside, aside :not(svg, svg *)"))
+    shown = tab.bounding_box(css(".findings"))
+    expect 0.0 <= shown.x and shown.x + shown.width <= F64(width)
+    for box in tab.bounding_boxes(css(".findings :is(p, li, li > *, th, td)")) {
+      expect shown.x <= box.x and box.x + box.width <= shown.x + shown.width
+    }
+  }
 }
 
 test "in a window of any shape, no part of a verdict scrolls sideways or is cut off at the side" {
   set_time_limit(4m)
-  tab = open(each("/?flood=abu-3", "/?flood=iunu-3"))
+  address = each("/", "/?flood=abu-3", "/?flood=iunu-3")
+  tab = if address == "/" { start() } else { open(address) }
   for has_rival in [false, true] {
     if has_rival { tab.click("Rematch") }
-    stake_on_the_run(tab)
-    tab.click("Challenge a friend")
+    if address == "/" { botch(tab) } else { stake_on_the_run(tab) }
+    tab.click("Call farmers")
     expect tab.is_visible(css(".winner")) == has_rival
-
-    // The papyrus is at its narrowest in the last two.
-    for (width, height) in [
-      (320, 568), (390, 844), (667, 375), (1024, 768), (1280, 800), (560, 320), (701, 591),
-    ] {
-      tab.resize(width, height)
-      expect not tab.overflows_horizontally(css("html, aside, aside :not(svg, svg *)"))
-      shown = tab.bounding_box(css(".findings"))
-      expect 0.0 <= shown.x and shown.x + shown.width <= F64(width)
-      for box in tab.bounding_boxes(css(".findings :is(p, li, li > *, th, td)")) {
-        expect shown.x <= box.x and box.x + box.width <= shown.x + shown.width
-      }
-    }
+    expect_no_spill_at_any_size(tab)
+    tab.click("Challenge a friend")
+    expect_no_spill_at_any_size(tab)
   }
 }
 

@@ -73,6 +73,7 @@ test "the goatherd has Hori's wig and headband, on the map and on the papyrus" w
   set_time_limit(3m)
   tab = open("/?flood=iunu-3")
   stake_on_the_run(tab)
+  tab.click("Call farmers")
   for people in [".villagers > g", ".findings li"] {
     (tiye, hori, goatherd) =
       ("{people}:nth-child(3)", "{people}:nth-child(4)", "{people}:last-child")

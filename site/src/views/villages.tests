@@ -7,6 +7,7 @@ test "after Iunu comes a new year, which is an ordinary survey of Abu" {
   set_time_limit(3m)
   tab = open("/?flood=iunu-3")
   stake_on_the_run(tab)
+  tab.click("Call farmers")
   expect tab.texts(css("aside button"))[2..] == ["Flood it again", "A new year"]
   tab.click("A new year")
   expect tab.is_visible("Corner 1 of 2") and tab.address() == "/"
