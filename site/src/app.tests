@@ -1,5 +1,5 @@
-import test_tabs { css, open_blank_tab }
-import ./playing { start }
+import test_tabs { css }
+import ./playing { open_in_window, start }
 import ./reading { map }
 
 with test_tabs
@@ -29,9 +29,7 @@ test "in a window of any shape, the map and its controls fit, and nothing spills
 
 test "a phone on its side shows the whole map and its controls at once" {
   (width, height) = each((667, 375), (844, 340))
-  tab = open_blank_tab()
-  tab.resize(width, height)
-  tab.visit("/")
+  tab = open_in_window("/", width, height)
   tab.click("Take the rope")
   dock = tab.bounding_box(css(".dock"))
   expect tab.bounding_box(map()).y >= 0.0 and dock.y + dock.height <= F64(height)

@@ -1,7 +1,9 @@
 // What the browser keeps: the best for each village, and which first floods are used up.
 import test_tabs { css, wait }
+import ./helpers { at }
 import ./playing {
-  abu, botch, hook, open, open_iunu, stake_and_finish, stake_iunu_with, start, the_link,
+  abu_corners, abu_landmarks, botch, hook, open, open_iunu, stake_and_finish, stake_iunu_with,
+  start, the_link,
 }
 import ./reading { position_of, says_friendly, shows }
 import ./vector { Vector }
@@ -13,7 +15,7 @@ test "a best survey is remembered, and play resumes at the next village" {
   tab = start()
   hook(tab, 3)
   wait(500ms)
-  stake_and_finish(tab, abu()[4..])
+  stake_and_finish(tab, abu_corners())
   expect tab.texts(css(".time")) == ["It took 0:16. You beat the sun!"]
   tab.click("On to Nekhen")
   expect tab.is_visible("Corner 1 of 4")
@@ -58,7 +60,7 @@ test "a best that's already saved outlasts a quicker survey that leaves someone 
   tab = open_iunu()
   saved = `{"bests":{"iunu":{"scarabs":3,"seconds":200}}}`
   tab.store(:local, "progress", saved)
-  stake_iunu_with(tab, [(6, 20.5, 5.3)])
+  stake_iunu_with(tab, [(6, at(20.5, 5.3))])
   expect tab.name_of(css("aside .scarabs")) == "1 of 3 scarabs"
     and tab.stored(:local, "progress") == saved
   expect tab.name_of(css("#best-iunu")) == "3 of 3 scarabs, and the sun"
@@ -72,13 +74,13 @@ test "another flood brings other fields, even if the score couldn't be saved" {
   expect tab.is_visible("Uproar in the village")
   tab.click("Flood it again")
   expect tab.is_visible("Corner 1 of 2")
-    and position_of(tab, ".post-0").distance_to(abu()[0]) > 0.01
+    and position_of(tab, ".post-0").distance_to(abu_landmarks()[0]) > 0.01
 }
 
 test "a friendly earns the sun but saves no best, and uses up just that first flood" {
   set_time_limit(3m)
   tab = open(the_link)
-  stake_and_finish(tab, abu()[4..])
+  stake_and_finish(tab, abu_corners())
   expect tab.name_of(css("aside .scarabs")) == "3 of 3 scarabs, and the sun"
   expect tab.texts(css(".flood")) == ["Abu, flood 3, a friendly"]
   expect tab.name_of(css("#best-abu")) == "0 of 3 scarabs"
@@ -105,7 +107,7 @@ test "a friendly leaves a best from before there were friendlies just as it was"
   tab.store(:local, "progress", bests)
   tab.visit("/?flood=abu-3")
   expect tab.texts(css(".friendly")) == ["A friendly, which won't change your best."]
-  stake_and_finish(tab, abu()[4..])
+  stake_and_finish(tab, abu_corners())
   expect tab.name_of(css("aside .scarabs")) == "3 of 3 scarabs, and the sun"
   expect tab.name_of(css("#best-abu")) == "1 of 3 scarabs"
     and tab.stored(:local, "progress") == bests
@@ -117,7 +119,7 @@ test "a rematch that beats her best doesn't replace it, or its own rival" {
   botch(tab)
   tab.click("Call farmers")
   tab.click("Rematch")
-  stake_and_finish(tab, abu()[4..])
+  stake_and_finish(tab, abu_corners())
   expect tab.texts(css(".winner")) == ["You win on scarabs."]
   expect tab.stored(:local, "progress") == `{"bests":{"abu":{"scarabs":0,"seconds":0}}}`
   tab.click("Rematch")

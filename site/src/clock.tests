@@ -1,6 +1,6 @@
 // When the clock starts, pauses and slows on the page, and what the sun does.
 import test_tabs { css, role, wait }
-import ./playing { abu, hook, open, set_off, stake_and_finish, start, the_link }
+import ./playing { abu_corners, hook, open, set_off, stake_and_finish, start, the_link }
 import ./reading { surveyor }
 
 with test_tabs
@@ -15,7 +15,7 @@ test "the sun waits for her first move, and a survey after dark still counts" {
   expect tab.is_visible("1:01 to sunset")
   wait(61s)
   expect tab.is_visible("The sun has set")
-  stake_and_finish(tab, abu()[4..])
+  stake_and_finish(tab, abu_corners())
   expect tab.name_of(css("aside .scarabs")) == "3 of 3 scarabs"
   expect tab.has_text(css(".time"), "Beat 1:15 for the sun.")
 }

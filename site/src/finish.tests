@@ -1,5 +1,4 @@
-import ./flood
-import ./helpers { abu_finish, at, two_fields }
+import ./helpers { abu_finish, at, iunu_flood, iunu_stakes, two_fields }
 
 test "a finish has its scarabs, its last stake's time, and each stake's miss" {
   finish = abu_finish(13.0, 12.6, 31)
@@ -18,9 +17,7 @@ test "a miss is given to the nearest tenth, and a half goes up" {
 }
 
 test "each of Iunu's stakes is measured from its own corner" {
-  estate = flood.recede(:iunu, 3)
-  var stakes = estate.record.landmarks[5..].map(corner => Stake { spot: corner.spot, seconds: 0 })
-  stakes[5].spot = at(21.0, 4.0)
-  stakes[9].spot = at(4.0, 13.0)
-  expect Finish(estate, stakes).misses == [0, 0, 0, 0, 0, 22, 0, 0, 0, 30]
+  spots = iunu_stakes([(6, at(21.0, 4.0)), (10, at(4.0, 13.0))])
+  stakes = spots.map(spot => Stake { spot, seconds: 0 })
+  expect Finish(iunu_flood.estate(), stakes).misses == [0, 0, 0, 0, 0, 22, 0, 0, 0, 30]
 }

@@ -1,3 +1,4 @@
+import ./helpers { abu_flood }
 import ./offcuts { area_of, ground_lost }
 
 fn is_convex_and_clockwise(corners: [Vector]) -> Bool {
@@ -56,7 +57,7 @@ test "the fields fit together, and a stake can go on every corner" (seed: u32) {
 
 // A link holds only a flood's number, so other fields for the same number would spoil old links.
 test "a flood's number keeps its fields" {
-  expect Flood { village: :abu, number: 3 }.estate().record.landmarks[4..].map(mark => mark.spot)
+  expect abu_flood.estate().record.landmarks[4..].map(mark => mark.spot)
     == [Spot { x: 50220, y: 138616 }, Spot { x: 130180, y: 136076 }]
   sums = Village.all.map(village => [0, village.seed, 999_999_999].map(number => {
     Flood { village, number }.estate().record.landmarks.sum(mark => mark.spot.x + 2 * mark.spot.y)

@@ -1,6 +1,6 @@
 import url
 import ./finish { Finish }
-import ./flood { Estate, Field }
+import ./flood { Estate, Field, Flood }
 import ./land { Spot }
 import ./link { Link }
 import ./posts { Stake }
@@ -29,10 +29,29 @@ pub fn two_fields() -> Estate {
   Estate { record, fields: [Field { corners: [0, 1, 4, 3] }, Field { corners: [1, 2, 5, 4] }] }
 }
 
+// The floods that a new player gets in the first village and the last.
+pub const abu_flood = Flood { village: :abu, number: 3 }
+pub const iunu_flood = Flood { village: :iunu, number: 3 }
+
+pub fn true_spots(estate: Estate) -> List<Spot> { estate.record.landmarks.map(mark => mark.spot) }
+
+pub fn stones_of(estate: Estate) -> List<Spot> { true_spots(estate)[..estate.record.stone_count] }
+
+pub fn lost_corners(estate: Estate) -> List<Landmark> {
+  estate.record.landmarks[estate.record.stone_count..]
+}
+
+// Stakes for Iunu's first flood. Each is on its corner but for these, which are numbered from 1.
+pub fn iunu_stakes(slips: [(Int, Spot)]) -> List<Spot> {
+  var stakes = lost_corners(iunu_flood.estate()).map(corner => corner.spot)
+  for (stake, spot) in slips { stakes[stake - 1] = spot }
+  stakes
+}
+
 // Abu's first flood, with stake 1 at (5, 14) after 12 seconds, and stake 2 as given.
 pub fn abu_finish(x: F64, y: F64, seconds: Int) -> Finish {
   stakes = [Stake { spot: at(5.0, 14.0), seconds: 12 }, Stake { spot: at(x, y), seconds }]
-  Finish(flood.recede(:abu, 3), stakes)
+  Finish(abu_flood.estate(), stakes)
 }
 
 // Reads the link in an address, as the page does.

@@ -1,12 +1,10 @@
 import ./finish { Finish }
-import ./helpers { abu_finish, follow }
-
-const abu = Flood { village: :abu, number: 3 }
+import ./helpers { abu_finish, abu_flood, follow }
 
 test "a challenge has each stake's place and time, and gives them back" {
   stakes = abu_finish(13.0, 12.6, 31).stakes
-  expect challenge(abu, stakes) == "?flood=abu-3&rival=50000-140000-12-130000-126000-31"
-  expect follow(challenge(abu, stakes)) == Link { flood: abu, rival: stakes }
+  expect challenge(abu_flood, stakes) == "?flood=abu-3&rival=50000-140000-12-130000-126000-31"
+  expect follow(challenge(abu_flood, stakes)) == Link { flood: abu_flood, rival: stakes }
 }
 
 test "a flood alone has no rival" {
@@ -15,7 +13,7 @@ test "a flood alone has no rival" {
       == Link { flood: Flood { village: :iunu, number }, rival: none }
   }
 
-  expect read("abu-003", none) == Link { flood: abu, rival: none }
+  expect read("abu-003", none) == Link { flood: abu_flood, rival: none }
 }
 
 test "a damaged flood is refused, with a rival or without" {
@@ -69,7 +67,7 @@ test "a rival at the very limits is accepted, and judged like anyone" {
     ("50000-140000-12-60001-140000-12", 12, 300),
     ("0-0-0-260000-180000-1000000", 1_000_000, 1053),
   ] {
-    finish = Finish(abu.estate(), read("abu-3", rival)?.rival else panic("it's refused"))
+    finish = Finish(abu_flood.estate(), read("abu-3", rival)?.rival else panic("it's refused"))
     expect (finish.score.scarabs, finish.score.seconds) == (0, seconds)
     expect finish.verdict.total_lost() == lost
   }

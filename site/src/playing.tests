@@ -1,12 +1,17 @@
 // What page tests do to play the game.
-import test_tabs { BrowserTab, open_tab, role, wait }
-import ./flood
+import test_tabs { BrowserTab, becomes_true, open_blank_tab, open_tab, role, wait }
+import ./helpers { abu_flood, iunu_stakes, lost_corners, true_spots }
+import ./land { Spot }
 import ./reading { map, position_of }
 import ./vector { Vector }
 
-// Where the first village's four stones and two lost corners truly are.
-pub fn abu() -> List<Vector> {
-  flood.recede(:abu, 3).record.landmarks.map(landmark => landmark.spot.position())
+// Where the four stones and two lost corners of Abu's first flood truly are.
+pub fn abu_landmarks() -> List<Vector> {
+  true_spots(abu_flood.estate()).map(spot => spot.position())
+}
+
+pub fn abu_corners() -> List<Vector> {
+  lost_corners(abu_flood.estate()).map(corner => corner.spot.position())
 }
 
 // A rival of two scarabs in 0:31, with stakes at (5, 14) and (13, 12.6).
@@ -19,9 +24,24 @@ pub fn open(address: Str) -> BrowserTab {
   tab
 }
 
+// The window has this size before the page loads.
+pub fn open_in_window(address: Str, width: Int, height: Int) -> BrowserTab {
+  tab = open_blank_tab()
+  tab.resize(width, height)
+  tab.visit(address)
+  tab.set_frame_rate(10)
+  tab
+}
+
 pub fn start() -> BrowserTab {
   tab = open("/")
   tab.click("Take the rope")
+  tab
+}
+
+pub fn open_iunu() -> BrowserTab {
+  tab = start()
+  tab.click("Survey Iunu")
   tab
 }
 
@@ -58,6 +78,20 @@ pub fn stake_and_finish(tab: BrowserTab, stakes: [Vector]) {
   tab.click("Call farmers")
 }
 
+// Runs east, and drops a stake as soon as there's room for one.
+pub fn stake_on_the_run(tab: BrowserTab) {
+  tab.key_down("right")
+  expect becomes_true(5s, () => tab.is_enabled("Drop stake"))
+  tab.press("enter")
+  tab.key_up("right")
+}
+
+// Leaves her ready to call the farmers.
+pub fn stake_all_on_the_run(tab: BrowserTab) {
+  while not tab.is_visible("Call farmers") { stake_on_the_run(tab) }
+  wait(1s)
+}
+
 // Stakes Abu's two corners by the river, which earns nothing.
 pub fn botch(tab: BrowserTab) {
   tab.press("enter")
@@ -70,8 +104,7 @@ pub fn botch(tab: BrowserTab) {
 
 // Surveys Iunu so unevenly that its eight farmers lose different amounts, and feel every mood.
 pub fn upset_iunu() -> BrowserTab {
-  tab = start()
-  tab.click("Survey Iunu")
+  tab = open_iunu()
   stakes = [
     (18.7, 16.5), (7.1, 15.0), (2.6, 8.5), (7.7, 2.8), (17.7, 3.3),
     (19.5, 6.5), (7.2, 9.1), (13.8, 4.5), (18.4, 9.4), (3.5, 13.5),
@@ -91,27 +124,6 @@ pub fn challenge_from(tab: BrowserTab) -> Text {
   "/?{rest}"
 }
 
-pub fn open_iunu() -> BrowserTab {
-  tab = start()
-  tab.click("Survey Iunu")
-  tab
-}
-
-// Stakes Iunu's first flood on its corners, but for these stakes, which are numbered from 1.
-pub fn stake_iunu_with(tab: BrowserTab, slips: [(Int, F64, F64)]) {
-  var stakes = flood.recede(:iunu, 3).record.landmarks[5..].map(corner => corner.spot.position())
-  for (stake, x, y) in slips { stakes[stake - 1] = Vector { x, y } }
-  stake_and_finish(tab, stakes)
-}
-
-// Drops stakes wherever she happens to be, until every corner has one.
-pub fn stake_on_the_run(tab: BrowserTab) {
-  tab.key_down("right")
-  while not tab.is_visible("Call farmers") {
-    wait(200ms)
-    tab.press("enter")
-  }
-
-  tab.key_up("right")
-  wait(1s)
+pub fn stake_iunu_with(tab: BrowserTab, slips: [(Int, Spot)]) {
+  stake_and_finish(tab, iunu_stakes(slips).map(spot => spot.position()))
 }

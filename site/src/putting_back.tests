@@ -1,6 +1,8 @@
 // Putting a stake back, on the page: its controls, her rope, and then the clock and the race.
 import test_tabs { BrowserTab, css, wait }
-import ./playing { abu, botch, challenge_from, hook, open, run_to, set_off, start, the_link }
+import ./playing {
+  abu_landmarks, botch, challenge_from, hook, open, run_to, set_off, start, the_link,
+}
 import ./reading {
   corners_in, drawn, expect_ring, expect_rope, expect_stakes, map, position_of, race_lines,
   surveyor,
@@ -35,7 +37,7 @@ test "a new stake leaves nothing to put back, but a refused one doesn't" {
 
   stake = position_of(tab, ".post-4")
   for _ in 0..2 { tab.press("z") }
-  run_to(tab, abu()[2].x, abu()[2].y + 0.5)
+  run_to(tab, abu_landmarks()[2].x, abu_landmarks()[2].y + 0.5)
   tab.press("enter")
   expect tab.count(css(".post")) == 4 and tab.is_enabled(put_back)
   tab.press("x")
@@ -115,7 +117,7 @@ test "once she has hooked a stone, the stake comes back alone, even if she has l
   if lets_go {
     expect tab.count(css(".rope")) == 0
   } else {
-    _ = expect_rope(tab, abu()[2], 8)
+    _ = expect_rope(tab, abu_landmarks()[2], 8)
     expect tab.texts(css(".count")) == ["8"] and tab.is_enabled("Lock")
   }
 }
@@ -126,7 +128,7 @@ test "setting off for a stone isn't yet hooking it, so X ends the run and gives 
   swing_from_stake(tab, true)
   (stake, stood) = (position_of(tab, ".post-4"), surveyor(tab))
   tab.press("z")
-  tab.point_at(map(), abu()[1].x, abu()[1].y - 0.5)
+  tab.point_at(map(), abu_landmarks()[1].x, abu_landmarks()[1].y - 0.5)
   tab.pointer_down()
   tab.pointer_up()
   wait(100ms)
@@ -156,7 +158,7 @@ test "a rope on a stone stays there, while a stake is pulled up and put back" {
   for (key, posts) in [("z", 4), ("x", 5)] {
     tab.press(key)
     expect tab.count(css(".post")) == posts
-    expect_ring(tab, abu()[2], 12)
+    expect_ring(tab, abu_landmarks()[2], 12)
   }
 }
 

@@ -1,6 +1,6 @@
 import ./finish { Finish }
 import ./flood { Flood, FloodNumber }
-import ./helpers { at, follow, two_fields }
+import ./helpers { abu_flood, at, follow, two_fields }
 import ./link { Link }
 import ./verdict { Verdict }
 import ./village { Village }
@@ -84,7 +84,7 @@ test "a stake that's dropped only to be pulled up again buys no time" {
 
 // Abu's first flood, with stake 1 in at 12.9 seconds, and stake 2 at 20 and again at 31.2.
 fn survey_of_abu() -> Survey {
-  var survey = Survey(flood.recede(:abu, 3))
+  var survey = Survey(abu_flood.estate())
   survey.advance(:along(Vector { x: 1.0 }), 12.9)
   stake_at(edit survey, 5.0, 14.0)
   survey.advance(:coast, 7.1)
@@ -100,13 +100,13 @@ fn survey_of_abu() -> Survey {
 test "a stake has the clock's whole seconds from when it last went in" {
   expect survey_of_abu().stakes()
     == [Stake { spot: at(5.0, 14.0), seconds: 12 }, Stake { spot: at(13.0, 12.6), seconds: 31 }]
-  expect link.challenge(Flood { village: :abu, number: 3 }, survey_of_abu().stakes())
+  expect link.challenge(abu_flood, survey_of_abu().stakes())
     == "?flood=abu-3&rival=50000-140000-12-130000-126000-31"
 }
 
 // Abu's first flood, with stake 1 in at 12.5 seconds, and her at rest at (10, 12) with no rope.
 fn with_one_stake() -> Survey {
-  var survey = Survey(flood.recede(:abu, 3))
+  var survey = Survey(abu_flood.estate())
   survey.advance(:along(Vector { x: 1.0 }), 12.5)
   stake_at(edit survey, 5.0, 14.0)
   survey.runner.tether.move_to(at(10.0, 12.0))
@@ -124,7 +124,7 @@ fn expect_two_scarabs(survey: Survey, seconds: Int, address: Str) {
   finish = Finish(survey.estate, survey.stakes())
   expect finish.score.scarabs == 2 and finish.verdict.total_lost() == 83
   expect finish.score.seconds == seconds and survey.clock.reading() == seconds
-  expect link.challenge(Flood { village: :abu, number: 3 }, survey.stakes()) == address
+  expect link.challenge(abu_flood, survey.stakes()) == address
 }
 
 test "a stake goes back where it stood, wherever she is, and counts as going in then" {
@@ -399,12 +399,11 @@ test "whatever she does, her finished survey's link gives back its stakes and it
 }
 
 test "a survey that takes weeks still has a link" {
-  abu = Flood { village: :abu, number: 3 }
   var survey = survey_of_abu()
   survey.advance(:coast, 2_000_000.0)
   survey.pull_stake()
   stake_at(edit survey, 13.0, 12.6)
-  expect follow(link.challenge(abu, survey.stakes()))?.rival?.last()?.seconds == 1_000_000
+  expect follow(link.challenge(abu_flood, survey.stakes()))?.rival?.last()?.seconds == 1_000_000
 }
 
 test "whatever she does, the clock starts when she first moves" (moves: List<Move>) {

@@ -1,6 +1,6 @@
 import random
 import ./flood
-import ./helpers { at, two_fields }
+import ./helpers { at, iunu_flood, iunu_stakes, stones_of, true_spots, two_fields }
 import ./offcuts { area_of, covers, ground_lost, middle_of, rounds_to }
 import ./polygon { Patch }
 import ./vector { Vector }
@@ -8,7 +8,7 @@ import ./village { Village }
 
 fn staked(middle: Spot, last: Spot) -> Verdict {
   estate = two_fields()
-  Verdict(estate, estate.record.landmarks[..4].map(stone => stone.spot) + [middle, last])
+  Verdict(estate, stones_of(estate) + [middle, last])
 }
 
 fn losses(verdict: Verdict) -> List<Int> { verdict.hearings.map(hearing => hearing.complaint.lost) }
@@ -39,14 +39,9 @@ test "an allowance may be used to the full" {
     == [3, 2, 1, 0]
 }
 
-fn true_spots(estate: Estate) -> List<Spot> { estate.record.landmarks.map(mark => mark.spot) }
-
-// Iunu's first flood, with every stake on its corner but these, which are numbered from 1.
 fn iunu_with(slips: [(Int, Spot)]) -> Verdict {
-  estate = flood.recede(:iunu, 3)
-  var posts = true_spots(estate)
-  for (stake, spot) in slips { posts[estate.record.stone_count + stake - 1] = spot }
-  Verdict(estate, posts)
+  estate = iunu_flood.estate()
+  Verdict(estate, stones_of(estate) + iunu_stakes(slips))
 }
 
 test "a furious farmer leaves one scarab, though the total allows three" {

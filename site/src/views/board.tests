@@ -1,5 +1,5 @@
-import test_tabs { becomes_true, css, wait }
-import ../playing { abu, run_to, start }
+import test_tabs { css, wait }
+import ../playing { abu_landmarks, run_to, stake_on_the_run, start }
 import ../reading { corners_in, drawn, is_at_rest, map, position_of, surveyor }
 import ../vector { Vector }
 
@@ -115,7 +115,7 @@ test "a press on the mud, or a key, calls her back from running to a stone" {
 
 test "a boundary is drawn only where both its ends are known" {
   ends = corners_in(drawn(start(), ".boundaries", "d"))
-  stones = abu()
+  stones = abu_landmarks()
   expect ends.size == 6
   expect ends.filter_map(end => stones.find_where(stone => stone.distance_to(end) < 0.01))
     == [3, 2, 2, 0, 0, 1]
@@ -135,12 +135,7 @@ test "Waset has two pools, and a hippo that sets off when she does" {
 test "the hippo walks on once every corner is staked" {
   tab = start()
   tab.click("Survey Waset")
-  tab.key_down("right")
-  for _ in 0..5 {
-    expect becomes_true(5s, () => tab.is_enabled("Drop stake"))
-    tab.press("enter")
-  }
-
+  for _ in 0..5 { stake_on_the_run(tab) }
   expect tab.is_visible("Every corner is staked")
   before = position_of(tab, ".hippo")
   wait(2s)

@@ -1,6 +1,8 @@
 import test_tabs { css, open_tab, wait }
 import ../helpers { follow }
-import ../playing { abu, botch, challenge_from, hook, open, run_to, set_off, start, the_link }
+import ../playing {
+  abu_landmarks, botch, challenge_from, hook, open, run_to, set_off, start, the_link,
+}
 import ../reading { expect_stakes, map, position_of }
 
 with test_tabs
@@ -42,7 +44,7 @@ test "a first survey becomes a challenge, and the rival of its own rematch" {
   ]
   expect tab.texts(css(".friendly p"))[..2] == race
   expect tab.count(css(".furrow")) == 0 and tab.count(css(".post")) == 4 and tab.is_focused(map())
-  expect 4.all_below(i => position_of(tab, ".post-{i}").distance_to(abu()[i]) < 0.001)
+  expect 4.all_below(i => position_of(tab, ".post-{i}").distance_to(abu_landmarks()[i]) < 0.001)
   expect open_tab(address, browser: "a friend's").texts(css(".friendly p"))[..2] == race
 }
 

@@ -1,11 +1,11 @@
 import test_tabs { css }
-import ../playing { abu, hook, run_to, start }
+import ../playing { abu_corners, abu_landmarks, hook, run_to, start }
 import ../reading { corners_in, drawn, position_of }
 
 test "two arcs cross on the lost corner, and a close-up shows her feet there" with test_tabs {
   set_time_limit(3m)
   tab = start()
-  corner = abu()[4]
+  corner = abu_corners()[0]
   for (post, knots) in [(3, 11), (2, 12)] {
     hook(tab, post)
     tab.click("Lock at knot {knots}")
@@ -22,7 +22,8 @@ test "two arcs cross on the lost corner, and a close-up shows her feet there" wi
   // Each distance's color is on its own arc, there and on the map.
   for index, (post, knots) in [(3, 11.0), (2, 12.0)] {
     arc = drawn(tab, ".groove.measure-{index}", "d")
-    expect corners_in(arc).all(point => point.distance_to(abu()[post]).is_near(knots, 0.002))
+    expect corners_in(arc)
+      .all(point => point.distance_to(abu_landmarks()[post]).is_near(knots, 0.002))
     expect drawn(tab, ".closeup .measure-{index}", "d") == arc
   }
 

@@ -1,5 +1,5 @@
-import test_tabs { BrowserTab, css, open_blank_tab, wait }
-import ../playing { botch, hook, run_to, start }
+import test_tabs { BrowserTab, css, wait }
+import ../playing { botch, hook, open_in_window, run_to, start }
 import ../reading { corners_in, drawn, map, position_of, surveyor }
 import ../vector { Vector }
 
@@ -146,10 +146,7 @@ test "a tap that calls the farmers leaves the focus on the verdict's heading" {
 
 test "on a phone, each control shows whole, and none covers another" {
   (width, height) = each((320, 568), (667, 375))
-  tab = open_blank_tab()
-  tab.resize(width, height)
-  tab.visit("/")
-  tab.set_frame_rate(10)
+  tab = open_in_window("/", width, height)
   tab.click("Take the rope")
   if each(false, true) { botch(tab) }
   controls = tab.bounding_boxes(css(".dock > *"))

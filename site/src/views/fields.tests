@@ -1,7 +1,7 @@
 import test_tabs { css }
-import ../flood
+import ../helpers { iunu_flood, true_spots }
 import ../offcuts { area_of, covers, ground_lost }
-import ../playing { abu, stake_and_finish, start, upset_iunu }
+import ../playing { abu_corners, abu_landmarks, stake_and_finish, start, upset_iunu }
 import ../reading { corners_in, drawn, position_of, seen_at }
 
 with test_tabs
@@ -9,7 +9,7 @@ with test_tabs
 test "stakes on the true corners delight everyone" {
   set_time_limit(3m)
   tab = start()
-  stake_and_finish(tab, abu()[4..])
+  stake_and_finish(tab, abu_corners())
   expect tab.texts(css(".mood"))
     == ["Nebet is delighted", "Paneb is delighted", "The goatherd is delighted"]
   expect tab.texts(css(".total")) == ["0.0 square knots lost in all."]
@@ -23,7 +23,7 @@ test "stakes on the true corners delight everyone" {
 test "a corner that's staked short costs its farmer a triangle" {
   set_time_limit(3m)
   tab = start()
-  [_, _, ankh, eye, west, middle] = abu() else panic("Abu has six landmarks")
+  [_, _, ankh, eye, west, middle] = abu_landmarks() else panic("Abu has six landmarks")
   short = west + (eye - west) * 0.25
   stake_and_finish(tab, [short, middle])
 
@@ -63,8 +63,8 @@ fn is_same_outline(one: [Vector], other: [Vector]) -> Bool {
 test "each of Iunu's eight farmers stands in their own field, and speaks of their own loss" {
   set_time_limit(4m)
   tab = upset_iunu()
-  estate = flood.recede(:iunu, 3)
-  corners = estate.record.landmarks.map(landmark => landmark.spot.position())
+  estate = iunu_flood.estate()
+  corners = true_spots(estate).map(spot => spot.position())
   posts = List.filled_by(corners.size, post => position_of(tab, ".post-{post}"))
   before = estate.fields.map(field => field.corners.map(i => corners[i]))
   after = estate.fields.map(field => field.corners.map(i => posts[i]))

@@ -1,5 +1,5 @@
 import test_tabs { BoundingBox, BrowserTab, css, wait }
-import ../playing { abu, open, run_to, set_off, the_link }
+import ../playing { abu_landmarks, open, run_to, set_off, the_link }
 import ../reading { corners_in, drawn, race_lines }
 import ../vector { Vector }
 
@@ -117,7 +117,7 @@ test "the verdict sets the rival's figures and boundaries beside hers, and the f
   expect tab.texts(css(".legend span"))
     == ["The true fields", "Your boundaries", "The rival's boundaries", "Ground lost"]
 
-  [sun, water, ankh, eye, _, _] = abu() else panic("Abu has six landmarks")
+  [sun, water, ankh, eye, _, _] = abu_landmarks() else panic("Abu has six landmarks")
   (west, middle) = (Vector { x: 5.0, y: 14.0 }, Vector { x: 13.0, y: 12.6 })
   outline = corners_in(drawn(tab, ".rival-fields", "d"))
   expect outline.size == 8

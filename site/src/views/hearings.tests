@@ -1,6 +1,8 @@
 import test_tabs { BrowserTab, css }
+import ../helpers { at }
 import ../playing {
-  abu, botch, open, open_iunu, stake_and_finish, stake_iunu_with, stake_on_the_run, start,
+  abu_corners, botch, open, open_iunu, stake_all_on_the_run, stake_and_finish, stake_iunu_with,
+  start,
 }
 import ../vector { Vector }
 
@@ -14,7 +16,7 @@ fn heading(tab: BrowserTab) -> List<Text> {
 test "a furious farmer costs two scarabs and the sun, on the papyrus and in the saved best" {
   set_time_limit(4m)
   tab = open_iunu()
-  stake_iunu_with(tab, [(6, 20.5, 5.3)])
+  stake_iunu_with(tab, [(6, at(20.5, 5.3))])
   expect heading(tab) == [
     "1 of 3 scarabs",
     "Muttering on the dike",
@@ -28,7 +30,7 @@ test "a furious farmer costs two scarabs and the sun, on the papyrus and in the 
 test "the papyrus gives both the allowance and the mood if both are in the way" {
   set_time_limit(4m)
   tab = open_iunu()
-  stake_iunu_with(tab, [(6, 21.0, 4.0), (10, 4.0, 13.0)])
+  stake_iunu_with(tab, [(6, at(21.0, 4.0)), (10, at(4.0, 13.0))])
   expect heading(tab)[..3] == [
     "2 of 3 scarabs",
     "A fair survey",
@@ -40,7 +42,7 @@ test "Iunu's first two speeches need no scrolling, and the stakes' misses come a
   set_time_limit(4m)
   tab = open_iunu()
   tab.resize(1280, 800)
-  stake_iunu_with(tab, [(6, 21.0, 4.0), (10, 4.0, 13.0)])
+  stake_iunu_with(tab, [(6, at(21.0, 4.0)), (10, at(4.0, 13.0))])
   moods = tab.texts(css(".findings li .mood"))
   expect moods[..2] == ["Nebet is delighted", "Paneb is delighted"]
   expect moods.last() == "The goatherd is delighted"
@@ -72,7 +74,7 @@ test "in a window of any shape, no part of a verdict scrolls sideways or is cut 
   tab = if address == "/" { start() } else { open(address) }
   for has_rival in [false, true] {
     if has_rival { tab.click("Rematch") }
-    if address == "/" { botch(tab) } else { stake_on_the_run(tab) }
+    if address == "/" { botch(tab) } else { stake_all_on_the_run(tab) }
     tab.click("Call farmers")
     expect tab.is_visible(css(".winner")) == has_rival
     expect_no_spill_at_any_size(tab)
@@ -84,7 +86,7 @@ test "in a window of any shape, no part of a verdict scrolls sideways or is cut 
 test "the goatherd is named as the goatherd, however few the farmers" {
   set_time_limit(3m)
   tab = start()
-  stake_and_finish(tab, [abu()[4] - Vector { x: 1.5 }, abu()[5]])
+  stake_and_finish(tab, [abu_corners()[0] - Vector { x: 1.5 }, abu_corners()[1]])
   expect heading(tab)[2]
     == "8.4 square knots lost in all. The next scarab takes 4.0 or less. Also, nobody may be angry. The goatherd is angry, and lost the most."
 }

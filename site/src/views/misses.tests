@@ -1,4 +1,5 @@
 import test_tabs { css, role, wait }
+import ../helpers { at }
 import ../playing { open, open_iunu, stake_and_finish, stake_iunu_with, the_link }
 import ../vector { Vector }
 
@@ -18,7 +19,7 @@ test "a screen reader finds the table by its name, and the Tab key reaches it" {
 test "each stake's miss is listed, and one that stands on a farmer is drawn over her" {
   set_time_limit(4m)
   tab = open_iunu()
-  stake_iunu_with(tab, [(6, 21.0, 4.0), (10, 4.0, 13.0)])
+  stake_iunu_with(tab, [(6, at(21.0, 4.0)), (10, at(4.0, 13.0))])
   expect tab.texts(css(".flood")) == ["Iunu, flood 3"]
   expect tab.texts(css(".misses th")) == ["Knots off", "Yours"]
   expect tab.texts(css(".misses td:first-child")) == List.filled_by(10, i => "Stake {i + 1}")

@@ -1,5 +1,5 @@
 import test_tabs { BrowserTab, css }
-import ../playing { open, stake_on_the_run, upset_iunu }
+import ../playing { open, stake_all_on_the_run, upset_iunu }
 import ../reading { corners_in, drawn, numbers_after }
 
 // A mouth whose middle hangs below its ends smiles, and brows that dip toward the nose frown.
@@ -72,7 +72,7 @@ fn dress_of(tab: BrowserTab, owner: Str) -> (Text, Text) {
 test "the goatherd has Hori's wig and headband, on the map and on the papyrus" with test_tabs {
   set_time_limit(3m)
   tab = open("/?flood=iunu-3")
-  stake_on_the_run(tab)
+  stake_all_on_the_run(tab)
   tab.click("Call farmers")
   for people in [".villagers > g", ".findings li"] {
     (tiye, hori, goatherd) =

@@ -1,6 +1,6 @@
-import test_tabs { BrowserTab, becomes_true, css, open_blank_tab, wait }
-import ../flood
-import ../playing { start }
+import test_tabs { BrowserTab, css, wait }
+import ../helpers { iunu_flood, lost_corners, stones_of }
+import ../playing { open_in_window, open_iunu, stake_on_the_run, start }
 import ../reading { drawn, position_of }
 
 with test_tabs
@@ -20,16 +20,15 @@ test "the record shows each corner's distances in turn" {
 
 test "all of Iunu's distances are shown, each on the landmark that it was measured from" {
   set_time_limit(3m)
-  record = flood.recede(:iunu, 3).record
-  corners = record.landmarks[5..]
+  estate = iunu_flood.estate()
+  corners = lost_corners(estate)
   expect corners.any(corner => corner.clues.size == 3)
   names = ["Sun", "Water", "Ankh", "Eye", "Moon"].map(sign => "the {sign} stone")
     + List.filled_by(10, i => "stake {i + 1}")
 
-  tab = start()
-  tab.click("Survey Iunu")
-  for i, stone in record.landmarks[..5] {
-    expect position_of(tab, ".post-{i}").distance_to(stone.spot.position()) < 0.001
+  tab = open_iunu()
+  for i, stone in stones_of(estate) {
+    expect position_of(tab, ".post-{i}").distance_to(stone.position()) < 0.001
   }
 
   for corner in corners {
@@ -47,11 +46,7 @@ test "all of Iunu's distances are shown, each on the landmark that it was measur
       }
     }
 
-    // Anywhere will do for the stake.
-    tab.key_down("right")
-    expect becomes_true(10s, () => tab.is_enabled("Drop stake"))
-    tab.press("enter")
-    tab.key_up("right")
+    stake_on_the_run(tab)
   }
 
   expect tab.is_visible("Every corner is staked")
@@ -64,12 +59,9 @@ fn expect_in_view(tab: BrowserTab, selector: Str) {
 
 test "at 667 by 375 the advice and the race can be read without scrolling, even at their longest" {
   set_time_limit(3m)
-  corners = flood.recede(:iunu, 3).record.landmarks[5..]
+  corners = lost_corners(iunu_flood.estate())
   rival = corners.map(corner => "{corner.spot.x}-{corner.spot.y}-1000000").join("-")
-  tab = open_blank_tab()
-  tab.resize(667, 375)
-  tab.visit("/?flood=iunu-3&rival={rival}")
-  tab.set_frame_rate(10)
+  tab = open_in_window("/?flood=iunu-3&rival={rival}", 667, 375)
   var has_seen_longest = false
   for _ in corners {
     for part in [".advice", ".friendly", "#map", ".dock"] { expect_in_view(tab, part) }
@@ -77,10 +69,7 @@ test "at 667 by 375 the advice and the race can be read without scrolling, even 
       has_seen_longest = true
     }
 
-    tab.key_down("right")
-    expect becomes_true(10s, () => tab.is_enabled("Drop stake"))
-    tab.press("enter")
-    tab.key_up("right")
+    stake_on_the_run(tab)
   }
 
   expect has_seen_longest
