@@ -1,6 +1,6 @@
 import ./flood { Estate }
 import ./hazards { Hazards }
-import ./helpers { two_fields }
+import ./helpers { eye_stone, sun_stone, two_fields, water_stone }
 import ./village { Village }
 
 fn run_to(edit survey: Survey, x: F64, y: F64) { survey.advance(:toward(Vector { x, y }), 6.0) }
@@ -12,7 +12,7 @@ fn hook(edit survey: Survey, post: Size) {
 
 test "the scribe talks her through a corner" {
   var survey = Survey(two_fields())
-  for (post, knots) in [(0, 10), (1, 8), (3, 6)] {
+  for (post, knots) in [(sun_stone, 10), (water_stone, 8), (eye_stone, 6)] {
     expect advise(survey) is :hook(measure) and measure.post == post
     hook(edit survey, post)
     survey.lock_at(knots - 1)
@@ -20,7 +20,7 @@ test "the scribe talks her through a corner" {
     survey.lock_at(knots)
     expect advise(survey) == :swing
     run_to(edit survey, 20.0, 1.0)
-    run_to(edit survey, 2.0, if post == 3 { 0.0 } else { 17.0 })
+    run_to(edit survey, 2.0, if post == eye_stone { 0.0 } else { 17.0 })
   }
 
   // The last arc is long enough, but on the wrong side of its stone.

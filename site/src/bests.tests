@@ -1,11 +1,11 @@
 // What the browser keeps: the best for each village, and which first floods are used up.
 import test_tabs { css, wait }
-import ./helpers { at }
+import ./helpers { at, eye_stone, sun_stone }
 import ./playing {
-  abu_corners, abu_landmarks, botch, hook, open, open_iunu, stake_and_finish, stake_iunu_with,
-  start, the_link,
+  abu_corners, botch, hook, in_abu, open, open_iunu, stake_and_finish, stake_iunu_with, start,
+  the_link,
 }
-import ./reading { position_of, says_friendly, shows }
+import ./reading { position_of_post, says_friendly, shows }
 import ./vector { Vector }
 
 with test_tabs
@@ -13,7 +13,7 @@ with test_tabs
 test "a best survey is remembered, and play resumes at the next village" {
   set_time_limit(3m)
   tab = start()
-  hook(tab, 3)
+  hook(tab, eye_stone)
   wait(500ms)
   stake_and_finish(tab, abu_corners())
   expect tab.texts(css(".time")) == ["It took 0:16. You beat the sun!"]
@@ -74,7 +74,7 @@ test "another flood brings other fields, even if the score couldn't be saved" {
   expect tab.is_visible("Uproar in the village")
   tab.click("Flood it again")
   expect tab.is_visible("Corner 1 of 2")
-    and position_of(tab, ".post-0").distance_to(abu_landmarks()[0]) > 0.01
+    and position_of_post(tab, sun_stone).distance_to(in_abu(sun_stone)) > 0.01
 }
 
 test "a friendly earns the sun but saves no best, and uses up just that first flood" {

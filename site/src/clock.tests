@@ -1,5 +1,6 @@
 // When the clock starts, pauses and slows on the page, and what the sun does.
 import test_tabs { css, role, wait }
+import ./helpers { eye_stone }
 import ./playing { abu_corners, hook, open, set_off, stake_and_finish, start, the_link }
 import ./reading { surveyor }
 
@@ -10,7 +11,7 @@ test "the sun waits for her first move, and a survey after dark still counts" {
   tab = start()
   wait(5s)
   expect tab.is_visible("1:15 to sunset")
-  hook(tab, 3)
+  hook(tab, eye_stone)
   wait(10.5s)
   expect tab.is_visible("1:01 to sunset")
   wait(61s)

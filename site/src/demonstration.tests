@@ -1,7 +1,7 @@
 // The master on the first screen.
 import test_tabs { becomes_true, css, open_blank_tab, open_tab, wait }
 import ./playing { set_off }
-import ./reading { is_at_rest, map, surveyor }
+import ./reading { is_at_rest, map, stakes_in_abu, surveyor }
 
 with test_tabs
 
@@ -9,11 +9,11 @@ test "the master demonstrates until the player takes over, on fresh mud" {
   set_time_limit(3m)
   tab = open_tab("/")
   tab.set_frame_rate(20)
-  expect becomes_true(60s, () => tab.count(css(".post")) == 6)
+  expect becomes_true(60s, () => stakes_in_abu(tab) == 2)
   expect tab.count(css(".true-field")) == 2 and tab.name_of(css("#best-abu")) == "0 of 3 scarabs"
-  expect becomes_true(30s, () => tab.count(css(".post")) == 5)
+  expect becomes_true(30s, () => stakes_in_abu(tab) == 1)
   tab.press("z")
-  expect tab.count(css(".post")) == 5 and tab.count(css(".furrow")) > 0
+  expect stakes_in_abu(tab) == 1 and tab.count(css(".furrow")) > 0
   tab.press("enter")
   expect tab.is_visible("Corner 1 of 2") and tab.count(css(".furrow")) == 0 and is_at_rest(tab)
   expect tab.is_focused(map())

@@ -10,6 +10,14 @@ import ./vector { Vector }
 // The spot that's this many knots east and south of the land's corner.
 pub fn at(x: F64, y: F64) -> Spot { Spot.nearest(Vector { x, y }) }
 
+// The posts' numbers wherever there are four stones, as in Abu and in two_fields.
+pub const sun_stone = 0
+pub const water_stone = 1
+pub const ankh_stone = 2
+pub const eye_stone = 3
+pub const stake_1 = 4
+pub const stake_2 = 5
+
 // Two fields of 6 by 8 knots, side by side. Landmarks 4 and 5 are lost.
 //
 //     0 - 1 - 2

@@ -1,12 +1,13 @@
 // Asking before a survey is left.
 import test_tabs { BrowserTab, css, open_tab, role }
+import ./helpers { eye_stone, stake_1 }
 import ./playing { botch, hook, open, run_to, set_off, start, the_link }
-import ./reading { map, position_of, says_friendly, shows }
+import ./reading { map, position_of_post, says_friendly, shows }
 
 with test_tabs
 
 fn carve_an_arc(tab: BrowserTab) {
-  hook(tab, 3)
+  hook(tab, eye_stone)
   tab.click("Lock at knot 11")
   run_to(tab, 12.0, 17.0)
 }
@@ -48,13 +49,13 @@ test "leaving a survey half done asks first" {
 test "leaving asks first if a stake is waiting to be put back, and it's still there if she stays" {
   tab = start()
   tab.click("Drop stake")
-  stake = position_of(tab, ".post-4")
+  stake = position_of_post(tab, stake_1)
   tab.press("z")
   tab.click("Survey Nekhen")
   expect tab.count(role(:dialog)) == 1
   tab.click("Stay")
   tab.press("x")
-  expect position_of(tab, ".post-4") == stake
+  expect position_of_post(tab, stake_1) == stake
 }
 
 test "a slip onto a village's button doesn't wipe the first corner's arcs" {

@@ -2,13 +2,15 @@
 import test_tabs { BrowserTab, becomes_true, open_blank_tab, open_tab, role, wait }
 import ./helpers { abu_flood, iunu_stakes, lost_corners, true_spots }
 import ./land { Spot }
-import ./reading { map, position_of }
+import ./reading { map, position_of_post }
 import ./vector { Vector }
 
 // Where the four stones and two lost corners of Abu's first flood truly are.
 pub fn abu_landmarks() -> List<Vector> {
   true_spots(abu_flood.estate()).map(spot => spot.position())
 }
+
+pub fn in_abu(post: Int) -> Vector { abu_landmarks()[post] }
 
 pub fn abu_corners() -> List<Vector> {
   lost_corners(abu_flood.estate()).map(corner => corner.spot.position())
@@ -61,7 +63,7 @@ pub fn set_off(tab: BrowserTab) {
 }
 
 pub fn hook(tab: BrowserTab, post: Int) {
-  foot = position_of(tab, ".post-{post}")
+  foot = position_of_post(tab, post)
   tab.point_at(map(), foot.x, foot.y - 0.5)
   tab.pointer_down()
   tab.pointer_up()

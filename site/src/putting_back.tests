@@ -1,11 +1,10 @@
 // Putting a stake back, on the page: its controls, her rope, and then the clock and the race.
 import test_tabs { BrowserTab, css, wait }
-import ./playing {
-  abu_landmarks, botch, challenge_from, hook, open, run_to, set_off, start, the_link,
-}
+import ./helpers { ankh_stone, stake_1, stake_2, water_stone }
+import ./playing { botch, challenge_from, hook, in_abu, open, run_to, set_off, start, the_link }
 import ./reading {
-  corners_in, drawn, expect_ring, expect_rope, expect_stakes, map, position_of, race_lines,
-  surveyor,
+  corners_in, drawn, expect_ring, expect_rope, expect_stakes, map, position_of_post, post_selector,
+  race_lines, stakes_in_abu, surveyor,
 }
 
 with test_tabs
@@ -15,14 +14,14 @@ const put_back = "Put the stake back"
 test "each press of X or its button puts one stake back, and a held X no more" {
   tab = start()
   botch(tab)
-  stakes = [position_of(tab, ".post-4"), position_of(tab, ".post-5")]
+  stakes = [position_of_post(tab, stake_1), position_of_post(tab, stake_2)]
   for _ in 0..2 { tab.press("z") }
   tab.key_down("x")
   tab.key_repeat("x")
   tab.key_up("x")
-  expect tab.count(css(".post")) == 5
+  expect stakes_in_abu(tab) == 1
   if each(false, true) { tab.tap(put_back) } else { tab.click(put_back) }
-  expect [position_of(tab, ".post-4"), position_of(tab, ".post-5")] == stakes
+  expect [position_of_post(tab, stake_1), position_of_post(tab, stake_2)] == stakes
   expect tab.is_disabled(put_back) and tab.is_focused(map())
 }
 
@@ -35,20 +34,20 @@ test "a new stake leaves nothing to put back, but a refused one doesn't" {
     tab.press("enter")
   }
 
-  stake = position_of(tab, ".post-4")
+  stake = position_of_post(tab, stake_1)
   for _ in 0..2 { tab.press("z") }
-  run_to(tab, abu_landmarks()[2].x, abu_landmarks()[2].y + 0.5)
+  run_to(tab, in_abu(ankh_stone).x, in_abu(ankh_stone).y + 0.5)
   tab.press("enter")
-  expect tab.count(css(".post")) == 4 and tab.is_enabled(put_back)
+  expect stakes_in_abu(tab) == 0 and tab.is_enabled(put_back)
   tab.press("x")
-  expect tab.count(css(".post")) == 5 and position_of(tab, ".post-4") == stake
+  expect stakes_in_abu(tab) == 1 and position_of_post(tab, stake_1) == stake
 
   tab.press("z")
   run_to(tab, 5.0, 13.5)
   tab.press("enter")
   expect tab.is_disabled(put_back)
   tab.press("x")
-  expect tab.count(css(".post")) == 5 and position_of(tab, ".post-4") == surveyor(tab)
+  expect stakes_in_abu(tab) == 1 and position_of_post(tab, stake_1) == surveyor(tab)
 }
 
 test "another survey has nothing to put back" {
@@ -82,12 +81,12 @@ test "a locked rope comes back with its stake, and the swing goes on" {
   set_time_limit(3m)
   tab = start()
   swing_from_stake(tab, true)
-  (stake, arc) = (position_of(tab, ".post-4"), drawn(tab, ".groove", "d"))
+  (stake, arc) = (position_of_post(tab, stake_1), drawn(tab, ".groove", "d"))
   tab.press("z")
-  expect tab.count(css(".post-4, .rope, .groove")) == 0
+  expect tab.count(css("{post_selector(stake_1)}, .rope, .groove")) == 0
   feet = surveyor(tab)
   tab.press("x")
-  expect surveyor(tab) == feet and position_of(tab, ".post-4") == stake
+  expect surveyor(tab) == feet and position_of_post(tab, stake_1) == stake
   _ = expect_rope(tab, stake, 8)
   expect_ring(tab, stake, 8)
   expect drawn(tab, ".groove", "d") == arc
@@ -104,20 +103,20 @@ test "once she has hooked a stone, the stake comes back alone, even if she has l
   lets_go = each(false, true)
   tab = start()
   swing_from_stake(tab, true)
-  stake = position_of(tab, ".post-4")
+  stake = position_of_post(tab, stake_1)
   tab.press("z")
-  hook(tab, 2)
+  hook(tab, ankh_stone)
   run_to(tab, 10.0, 12.0)
   if lets_go {
     for label in ["Lock", "Let go"] { tab.click(label) }
   }
 
   tab.press("x")
-  expect position_of(tab, ".post-4") == stake
+  expect position_of_post(tab, stake_1) == stake
   if lets_go {
     expect tab.count(css(".rope")) == 0
   } else {
-    _ = expect_rope(tab, abu_landmarks()[2], 8)
+    _ = expect_rope(tab, in_abu(ankh_stone), 8)
     expect tab.texts(css(".count")) == ["8"] and tab.is_enabled("Lock")
   }
 }
@@ -126,9 +125,9 @@ test "setting off for a stone isn't yet hooking it, so X ends the run and gives 
   set_time_limit(3m)
   tab = start()
   swing_from_stake(tab, true)
-  (stake, stood) = (position_of(tab, ".post-4"), surveyor(tab))
+  (stake, stood) = (position_of_post(tab, stake_1), surveyor(tab))
   tab.press("z")
-  tab.point_at(map(), abu_landmarks()[1].x, abu_landmarks()[1].y - 0.5)
+  tab.point_at(map(), in_abu(water_stone).x, in_abu(water_stone).y - 0.5)
   tab.pointer_down()
   tab.pointer_up()
   wait(100ms)
@@ -145,7 +144,7 @@ test "a running rope comes back running" {
   swing_from_stake(tab, false)
   tab.press("z")
   tab.press("x")
-  _ = expect_rope(tab, position_of(tab, ".post-4"), 6)
+  _ = expect_rope(tab, position_of_post(tab, stake_1), 6)
   expect tab.texts(css(".count")) == ["6"] and tab.is_enabled("Lock")
 }
 
@@ -153,12 +152,12 @@ test "a rope on a stone stays there, while a stake is pulled up and put back" {
   set_time_limit(3m)
   tab = start()
   swing_from_stake(tab, false)
-  hook(tab, 2)
+  hook(tab, ankh_stone)
   tab.click("Lock at knot 12")
-  for (key, posts) in [("z", 4), ("x", 5)] {
+  for (key, stakes) in [("z", 0), ("x", 1)] {
     tab.press(key)
-    expect tab.count(css(".post")) == posts
-    expect_ring(tab, abu_landmarks()[2], 12)
+    expect stakes_in_abu(tab) == stakes
+    expect_ring(tab, in_abu(ankh_stone), 12)
   }
 }
 
@@ -166,7 +165,7 @@ test "if she skids off the ring before the stake is back, its knot hauls her in 
   set_time_limit(3m)
   tab = start()
   swing_from_stake(tab, true)
-  stake = position_of(tab, ".post-4")
+  stake = position_of_post(tab, stake_1)
   tab.press("z")
   run_to(tab, 14.5, 14.0)
   feet = surveyor(tab)
@@ -186,7 +185,9 @@ test "from beyond the rope's end, the stake comes back alone and she stays where
   run_to(tab, 20.0, 14.0)
   feet = surveyor(tab)
   tab.press("x")
-  expect surveyor(tab) == feet and tab.count(css(".post-4")) == 1 and tab.count(css(".rope")) == 0
+  expect surveyor(tab) == feet
+    and tab.count(css(post_selector(stake_1))) == 1
+    and tab.count(css(".rope")) == 0
 }
 
 fn start_with_a_stake_at_12_seconds() -> BrowserTab {
@@ -210,7 +211,7 @@ fn expect_fair_survey(tab: BrowserTab, first: Int, last: Int) {
 test "a stake that's put back from afar is in the link at the time that it went back" {
   set_time_limit(3m)
   tab = start_with_a_stake_at_12_seconds()
-  stake = position_of(tab, ".post-4")
+  stake = position_of_post(tab, stake_1)
   run_to(tab, 10.0, 10.0)
   wait(2s)
   tab.press("z")
@@ -218,7 +219,7 @@ test "a stake that's put back from afar is in the link at the time that it went 
   feet = surveyor(tab)
   for _ in 0..2 {
     tab.press("x")
-    expect position_of(tab, ".post-4") == stake and tab.is_visible("Corner 2 of 2")
+    expect position_of_post(tab, stake_1) == stake and tab.is_visible("Corner 2 of 2")
     expect surveyor(tab) == feet and tab.count(css(".rope")) == 0
   }
 

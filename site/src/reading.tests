@@ -1,7 +1,7 @@
 // How page tests read the page back.
 import test_tabs { BrowserTab, css, wait }
 import ./flood { Flood, FloodNumber }
-import ./helpers { follow }
+import ./helpers { follow, stake_1 }
 import ./vector { Vector }
 import ./village { Village }
 
@@ -34,6 +34,15 @@ pub fn position_of(tab: BrowserTab, selector: Str) -> Vector {
 }
 
 pub fn surveyor(tab: BrowserTab) -> Vector { position_of(tab, ".surveyor") }
+
+pub fn post_selector(post: Int) -> Text { ".post-{post}" }
+
+pub fn position_of_post(tab: BrowserTab, post: Int) -> Vector {
+  position_of(tab, post_selector(post))
+}
+
+// How many posts the map has besides Abu's four stones.
+pub fn stakes_in_abu(tab: BrowserTab) -> Int { tab.count(css(".post")) - 4 }
 
 pub fn is_at_rest(tab: BrowserTab) -> Bool {
   before = surveyor(tab)
@@ -91,7 +100,7 @@ pub fn shows(tab: BrowserTab, place: Village, number: FloodNumber) -> Bool {
   stones = Flood { village: place, number }.estate().record.landmarks[..place.stones]
   tab.count(css(".post")) == stones.size
     and stones.size.all_below(
-      i => position_of(tab, ".post-{i}").distance_to(stones[i].spot.position()) < 0.001
+      i => position_of_post(tab, i).distance_to(stones[i].spot.position()) < 0.001
     )
 }
 
@@ -108,6 +117,6 @@ pub fn expect_stakes(tab: BrowserTab, address: Str, times: [Int]) {
   stakes = follow(address)?.rival else panic("it has no rival")
   expect stakes.map(stake => stake.seconds) == times
   for i, stake in stakes {
-    expect position_of(tab, ".post-{4 + i}").distance_to(stake.spot.position()) < 0.001
+    expect position_of_post(tab, stake_1 + i).distance_to(stake.spot.position()) < 0.001
   }
 }

@@ -1,6 +1,6 @@
-import test_tabs { css, wait }
+import test_tabs { wait }
 import ./playing { open, start }
-import ./reading { is_at_rest, surveyor }
+import ./reading { is_at_rest, stakes_in_abu, surveyor }
 
 with test_tabs
 
@@ -18,8 +18,8 @@ test "Z and X are left to the browser while Ctrl, Alt or Meta is held" {
   held = each("ctrl", "alt", "meta")
   tab = start()
   tab.click("Drop stake")
-  for (key, posts) in [("{held}+z", 5), ("z", 4), ("{held}+x", 4), ("x", 5)] {
+  for (key, stakes) in [("{held}+z", 1), ("z", 0), ("{held}+x", 0), ("x", 1)] {
     tab.press(key)
-    expect tab.count(css(".post")) == posts
+    expect stakes_in_abu(tab) == stakes
   }
 }

@@ -1,6 +1,9 @@
 import ./finish { Finish }
 import ./flood { Flood, FloodNumber }
-import ./helpers { abu_flood, at, follow, two_fields }
+import ./helpers {
+  abu_flood, ankh_stone, at, eye_stone, follow, stake_1, stake_2, sun_stone, two_fields,
+  water_stone,
+}
 import ./link { Link }
 import ./verdict { Verdict }
 import ./village { Village }
@@ -13,7 +16,7 @@ fn stake_at(edit survey: Survey, x: F64, y: F64) {
 test "one control hooks, locks and lets go" {
   var survey = Survey(two_fields())
   survey.work_rope()
-  expect survey.hooked_post() == 3 and survey.runner.ring() is none
+  expect survey.hooked_post() == eye_stone and survey.runner.ring() is none
   survey.advance(:toward(Vector { x: 7.5, y: 9.0 }), 4.0)
   expect survey.grooves.all.is_empty()
   survey.work_rope()
@@ -46,13 +49,13 @@ test "a stake is refused within a knot of a stone or another stake, and no farth
   stake_at(edit survey, x, 10.0)
   expect survey.stake_count() == 1
   stake_at(edit survey, x, 10.01)
-  expect survey.posts.spots[4..] == [at(8.0, 9.0), at(x, 10.01)]
+  expect survey.posts.spots[stake_1..] == [at(8.0, 9.0), at(x, 10.01)]
 }
 
 test "pulling up a stake frees her from it, and stones stay put" {
   var survey = Survey(two_fields())
   stake_at(edit survey, 8.0, 9.0)
-  survey.send_to(4)
+  survey.send_to(stake_1)
   if each(false, true) { survey.advance(:coast, 1.0) }
   survey.pull_stake()
   survey.pull_stake()
@@ -113,9 +116,6 @@ fn with_one_stake() -> Survey {
   survey
 }
 
-const ankh = 2
-const stake_1 = 4
-
 fn rope_on_stake_1(knots: Knots, is_locked: Bool) -> Rope {
   Rope { anchor: at(5.0, 14.0), knots, is_locked }
 }
@@ -153,7 +153,7 @@ test "stakes come back one at a time, the last pulled first, and the last stops 
   survey.pull_stake()
   survey.advance(:coast, 5.0)
   survey.put_back()
-  expect survey.posts.spots[4..] == [at(5.0, 14.0)]
+  expect survey.posts.spots[stake_1..] == [at(5.0, 14.0)]
   survey.advance(:coast, 2.0)
   survey.put_back()
   survey.advance(:coast, 5.0)
@@ -166,11 +166,11 @@ test "a dropped stake forgets those that were pulled up, but a refused one doesn
   survey.pull_stake()
   stake_at(edit survey, 13.5, 5.4)
   survey.put_back()
-  expect survey.posts.spots[4..] == [at(5.0, 14.0)]
+  expect survey.posts.spots[stake_1..] == [at(5.0, 14.0)]
   survey.pull_stake()
   stake_at(edit survey, 5.0, 13.5)
   survey.put_back()
-  expect survey.posts.spots[4..] == [at(5.0, 13.5)] and survey.posts.pulled.is_empty()
+  expect survey.posts.spots[stake_1..] == [at(5.0, 13.5)] and survey.posts.pulled.is_empty()
 }
 
 test "her rope goes back on its stake as it was, even if she has set off for another post" {
@@ -180,7 +180,7 @@ test "her rope goes back on its stake as it was, even if she has set off for ano
   if is_locked { survey.lock_at(8) }
   survey.pull_stake()
   expect survey.runner.tether.rope is none
-  if sets_off { survey.send_to(ankh) }
+  if sets_off { survey.send_to(ankh_stone) }
   survey.put_back()
   expect survey.runner.tether.rope == rope_on_stake_1(if is_locked { 8 } else { 6 }, is_locked)
   expect survey.runner.tether.spot == at(10.0, 12.0) and survey.errand is none
@@ -193,17 +193,17 @@ test "once she has hooked another post the stake comes back alone, and she keeps
   survey.hook(stake_1)
   survey.lock_at(8)
   survey.pull_stake()
-  survey.hook(ankh)
+  survey.hook(ankh_stone)
   survey.lock_at(9)
   match each(Afterward.all) {
     :holds_on => {}
     :lets_go => survey.work_rope()
-    :sets_off_again => survey.send_to(0)
+    :sets_off_again => survey.send_to(sun_stone)
   }
 
   before = copy survey
   survey.put_back()
-  expect survey.posts.spots[4..] == [at(5.0, 14.0)]
+  expect survey.posts.spots[stake_1..] == [at(5.0, 14.0)]
   expect survey.runner == before.runner and survey.errand == before.errand
 }
 
@@ -218,14 +218,14 @@ test "of two stakes that were pulled up, only the one that had her last rope bri
   survey.put_back()
   expect survey.hooked_post() == if hooks_between { some(stake_1) } else { none }
   survey.put_back()
-  expect survey.hooked_post() == if hooks_between { stake_1 } else { stake_1 + 1 }
+  expect survey.hooked_post() == if hooks_between { stake_1 } else { stake_2 }
 }
 
 test "a rope or an errand that had nothing to do with the stake is left alone" {
   var survey = with_one_stake()
-  survey.hook(ankh)
+  survey.hook(ankh_stone)
   survey.lock_at(12)
-  if each(false, true) { survey.send_to(0) }
+  if each(false, true) { survey.send_to(sun_stone) }
   before = copy survey
   survey.pull_stake()
   expect survey.runner == before.runner and survey.errand == before.errand
@@ -245,10 +245,11 @@ test "beyond the locked knot her rope goes back on running, and beyond its end n
   survey.lock_at(8)
   survey.pull_stake()
   survey.runner.tether.move_to(at(x, 14.0))
-  if each(false, true) { survey.send_to(ankh) }
+  if each(false, true) { survey.send_to(ankh_stone) }
   before = copy survey
   survey.put_back()
-  expect survey.posts.spots[4..] == [at(5.0, 14.0)] and survey.runner.tether.spot == at(x, 14.0)
+  expect survey.posts.spots[stake_1..] == [at(5.0, 14.0)]
+    and survey.runner.tether.spot == at(x, 14.0)
   if rope is none {
     expect survey.runner == before.runner and survey.errand == before.errand
   } else {
@@ -271,7 +272,7 @@ test "an arc that she needs outlasts any number of scratches" {
   survey.work_rope()
   survey.lock_at(6)
   for y in [4.0, 14.0] { survey.advance(:toward(Vector { x: 9.0, y }), 4.0) }
-  for post in 0..3 { scribble(edit survey, post) }
+  for post in [sun_stone, water_stone, ankh_stone] { scribble(edit survey, post) }
   expect survey.grooves.pass(survey.rings()[2], at(8.0, 9.0).position())
   expect survey.grooves.all.size == 80
 }

@@ -1,6 +1,7 @@
 import test_tabs { css, wait }
+import ../helpers { ankh_stone, eye_stone, sun_stone, water_stone }
 import ../playing { abu_landmarks, run_to, stake_on_the_run, start }
-import ../reading { corners_in, drawn, is_at_rest, map, position_of, surveyor }
+import ../reading { corners_in, drawn, is_at_rest, map, position_of, post_selector, surveyor }
 import ../vector { Vector }
 
 with test_tabs
@@ -100,7 +101,7 @@ test "a finger stops steering when it lifts off the map, even if its stake has g
 test "a press on the mud, or a key, calls her back from running to a stone" {
   set_time_limit(3m)
   tab = start()
-  tab.click(css(".post-0"))
+  tab.click(css(post_selector(sun_stone)))
   wait(500ms)
   expect not is_at_rest(tab)
   if each(true, false) {
@@ -118,7 +119,7 @@ test "a boundary is drawn only where both its ends are known" {
   stones = abu_landmarks()
   expect ends.size == 6
   expect ends.filter_map(end => stones.find_where(stone => stone.distance_to(end) < 0.01))
-    == [3, 2, 2, 0, 0, 1]
+    == [eye_stone, ankh_stone, ankh_stone, sun_stone, sun_stone, water_stone]
 }
 
 test "Waset has two pools, and a hippo that sets off when she does" {

@@ -1,9 +1,7 @@
 import test_tabs { css, open_tab, wait }
-import ../helpers { follow }
-import ../playing {
-  abu_landmarks, botch, challenge_from, hook, open, run_to, set_off, start, the_link,
-}
-import ../reading { expect_stakes, map, position_of }
+import ../helpers { eye_stone, follow }
+import ../playing { botch, challenge_from, hook, in_abu, open, run_to, set_off, start, the_link }
+import ../reading { expect_stakes, map, position_of_post, stakes_in_abu }
 
 with test_tabs
 
@@ -11,7 +9,7 @@ test "a first survey becomes a challenge, and the rival of its own rematch" {
   set_time_limit(3m)
   tab = start()
   set_off(tab)
-  hook(tab, 3)
+  hook(tab, eye_stone)
   tab.click("Lock at knot 11")
   tab.key_down("down")
   wait(2s)
@@ -43,8 +41,8 @@ test "a first survey becomes a challenge, and the rival of its own rematch" {
     "By 0:00 the rival had 0 stakes in.",
   ]
   expect tab.texts(css(".friendly p"))[..2] == race
-  expect tab.count(css(".furrow")) == 0 and tab.count(css(".post")) == 4 and tab.is_focused(map())
-  expect 4.all_below(i => position_of(tab, ".post-{i}").distance_to(abu_landmarks()[i]) < 0.001)
+  expect tab.count(css(".furrow")) == 0 and stakes_in_abu(tab) == 0 and tab.is_focused(map())
+  expect 4.all_below(i => position_of_post(tab, i).distance_to(in_abu(i)) < 0.001)
   expect open_tab(address, browser: "a friend's").texts(css(".friendly p"))[..2] == race
 }
 
@@ -71,5 +69,5 @@ test "a new flood's number brings a friend to the same land" {
   number = follow(address)?.flood.number else panic("the link is damaged")
   expect number != 3 and tab.texts(css(".flood")) == ["Abu, flood {number}"]
   friend = open_tab(address, browser: "a friend's")
-  expect 4.all_below(i => position_of(friend, ".post-{i}") == position_of(tab, ".post-{i}"))
+  expect 4.all_below(i => position_of_post(friend, i) == position_of_post(tab, i))
 }

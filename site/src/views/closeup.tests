@@ -1,12 +1,13 @@
 import test_tabs { css }
-import ../playing { abu_corners, abu_landmarks, hook, run_to, start }
+import ../helpers { ankh_stone, eye_stone }
+import ../playing { abu_corners, hook, in_abu, run_to, start }
 import ../reading { corners_in, drawn, position_of }
 
 test "two arcs cross on the lost corner, and a close-up shows her feet there" with test_tabs {
   set_time_limit(3m)
   tab = start()
   corner = abu_corners()[0]
-  for (post, knots) in [(3, 11), (2, 12)] {
+  for (post, knots) in [(eye_stone, 11), (ankh_stone, 12)] {
     hook(tab, post)
     tab.click("Lock at knot {knots}")
     run_to(tab, 12.0, 17.5)
@@ -20,10 +21,9 @@ test "two arcs cross on the lost corner, and a close-up shows her feet there" wi
   expect drawn(tab, ".closeup .feet", "cy").to_float() is some(y) and y.is_near(corner.y, 0.05)
 
   // Each distance's color is on its own arc, there and on the map.
-  for index, (post, knots) in [(3, 11.0), (2, 12.0)] {
+  for index, (post, knots) in [(eye_stone, 11.0), (ankh_stone, 12.0)] {
     arc = drawn(tab, ".groove.measure-{index}", "d")
-    expect corners_in(arc)
-      .all(point => point.distance_to(abu_landmarks()[post]).is_near(knots, 0.002))
+    expect corners_in(arc).all(point => point.distance_to(in_abu(post)).is_near(knots, 0.002))
     expect drawn(tab, ".closeup .measure-{index}", "d") == arc
   }
 

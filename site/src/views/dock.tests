@@ -1,6 +1,9 @@
 import test_tabs { BrowserTab, css, wait }
+import ../helpers { eye_stone, stake_1 }
 import ../playing { botch, hook, open_in_window, run_to, start }
-import ../reading { corners_in, drawn, map, position_of, surveyor }
+import ../reading {
+  corners_in, drawn, map, position_of_post, post_selector, stakes_in_abu, surveyor,
+}
 import ../vector { Vector }
 
 with test_tabs
@@ -12,7 +15,7 @@ test "the rope is hooked, paid out, locked and let go from the keyboard" {
   set_time_limit(3m)
   tab = start()
   expect tab.is_disabled("Hook")
-  stone = position_of(tab, ".post-3")
+  stone = position_of_post(tab, eye_stone)
   run_to(tab, stone.x + 2.0, stone.y)
   tab.press("space")
   run_to(tab, stone.x + 5.5, stone.y)
@@ -33,10 +36,10 @@ test "the rope is hooked, paid out, locked and let go from the keyboard" {
 test "a swing carves an arc, which is colored only at the recorded length" {
   set_time_limit(3m)
   tab = start()
-  stone = position_of(tab, ".post-3")
-  hook(tab, 3)
+  stone = position_of_post(tab, eye_stone)
+  hook(tab, eye_stone)
   expect tab.texts(css(".knot.recorded")) == ["11"]
-    and tab.texts(css(".post-3 .distance")) == ["11"]
+    and tab.texts(css("{post_selector(eye_stone)} .distance")) == ["11"]
   tab.click("Lock at knot 10")
   run_to(tab, 17.0, stone.y)
   expect tab.count(css(".furrow")) == 1 and tab.count(css(".groove")) == 0
@@ -54,7 +57,7 @@ test "a swing carves an arc, which is colored only at the recorded length" {
 test "the rope has no knot before its first or after its last" {
   set_time_limit(3m)
   tab = start()
-  hook(tab, 3)
+  hook(tab, eye_stone)
   for (knots, key) in [(1, "q"), (14, "e")] {
     tab.click("Lock at knot {knots}")
     tab.press(key)
@@ -70,7 +73,7 @@ test "a finger works a control just once, whatever the other hand does" {
   other = each(OtherHand.all)
   tab = start()
   if each(false, true) {
-    hook(tab, 3)
+    hook(tab, eye_stone)
   } else {
     tab.press("enter")
     tab.press("space")
@@ -108,16 +111,16 @@ test "a finger that slides off a control, or scrolls the page from it, doesn't w
   tab.finger_down("Drop stake", 20.0, 20.0)
   tab.finger_move("Drop stake", x, y)
   tab.finger_up()
-  expect tab.count(css(".post")) == 4
+  expect stakes_in_abu(tab) == 0
 }
 
 test "a stake goes in once at her feet, and can be pulled up" {
   tab = start()
   tab.press("enter")
   tab.press("enter")
-  expect tab.count(css(".post")) == 5 and position_of(tab, ".post-4") == surveyor(tab)
+  expect stakes_in_abu(tab) == 1 and position_of_post(tab, stake_1) == surveyor(tab)
   tab.press_in("Pull up the last stake", "enter")
-  expect tab.count(css(".post")) == 4 and tab.is_disabled("Pull up the last stake")
+  expect stakes_in_abu(tab) == 0 and tab.is_disabled("Pull up the last stake")
 }
 
 test "a double press on the last stake doesn't call the farmers" {

@@ -2,7 +2,7 @@ import test_tabs { css }
 import ../helpers { iunu_flood, true_spots }
 import ../offcuts { area_of, covers, ground_lost }
 import ../playing { abu_corners, abu_landmarks, stake_and_finish, start, upset_iunu }
-import ../reading { corners_in, drawn, position_of, seen_at }
+import ../reading { corners_in, drawn, position_of_post, seen_at, stakes_in_abu }
 
 with test_tabs
 
@@ -17,7 +17,7 @@ test "stakes on the true corners delight everyone" {
 
   // The verdict is final.
   tab.press("z")
-  expect tab.count(css(".post")) == 6
+  expect stakes_in_abu(tab) == 2
 }
 
 test "a corner that's staked short costs its farmer a triangle" {
@@ -65,7 +65,7 @@ test "each of Iunu's eight farmers stands in their own field, and speaks of thei
   tab = upset_iunu()
   estate = iunu_flood.estate()
   corners = true_spots(estate).map(spot => spot.position())
-  posts = List.filled_by(corners.size, post => position_of(tab, ".post-{post}"))
+  posts = List.filled_by(corners.size, post => position_of_post(tab, post))
   before = estate.fields.map(field => field.corners.map(i => corners[i]))
   after = estate.fields.map(field => field.corners.map(i => posts[i]))
 

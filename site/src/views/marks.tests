@@ -1,5 +1,6 @@
 import test_tabs { css, wait }
-import ../playing { abu_landmarks, hook, run_to, start }
+import ../helpers { eye_stone }
+import ../playing { hook, in_abu, run_to, start }
 import ../reading { drawn_hands, expect_ring, expect_rope, map, surveyor }
 
 with test_tabs
@@ -7,8 +8,8 @@ with test_tabs
 test "the rope runs from its stone to her hands, and the dotted ring is where it stops her" {
   set_time_limit(3m)
   tab = start()
-  stone = abu_landmarks()[3]
-  hook(tab, 3)
+  stone = in_abu(eye_stone)
+  hook(tab, eye_stone)
   run_to(tab, stone.x + 4.4, stone.y + 3.3)
   _ = expect_rope(tab, stone, 6)
   expect tab.count(css(".reach")) == 0
@@ -46,16 +47,16 @@ test "on a phone, where she's drawn larger, the rope still ends in her hands" {
   set_time_limit(3m)
   tab = start()
   tab.resize(390, 800)
-  hook(tab, 3)
-  run_to(tab, abu_landmarks()[3].x + 4.4, abu_landmarks()[3].y + 3.3)
-  _ = expect_rope(tab, abu_landmarks()[3], 6)
+  hook(tab, eye_stone)
+  run_to(tab, in_abu(eye_stone).x + 4.4, in_abu(eye_stone).y + 3.3)
+  _ = expect_rope(tab, in_abu(eye_stone), 6)
   expect drawn_hands(tab).distance_to(surveyor(tab)).is_near(0.9 * 1.5, 0.005)
 }
 
 test "at any size, wherever she is, she holds the rope and its count is on the map" {
   set_time_limit(4m)
   tab = start()
-  hook(tab, 3)
+  hook(tab, eye_stone)
   tab.click("Lock at knot 9")
   for y in [0.0, 2.6, 3.0, 9.0] {
     run_to(tab, 12.0, y)
@@ -64,7 +65,7 @@ test "at any size, wherever she is, she holds the rope and its count is on the m
     for width in [360, 575, 578, 1280] {
       tab.resize(width, 800)
       wait(200ms)
-      _ = expect_rope(tab, abu_landmarks()[3], 9)
+      _ = expect_rope(tab, in_abu(eye_stone), 9)
       expect tab.bounding_box(css(".count")).y >= tab.bounding_box(map()).y
     }
   }

@@ -1,7 +1,9 @@
 import test_tabs { css, role, wait }
 import ../helpers { at }
 import ../playing { open, open_iunu, stake_and_finish, stake_iunu_with, the_link }
+import ../reading { post_selector }
 import ../vector { Vector }
+import ../village { Village }
 
 with test_tabs
 
@@ -27,9 +29,10 @@ test "each stake's miss is listed, and one that stands on a farmer is drawn over
     == ["0.0", "0.0", "0.0", "0.0", "0.0", "2.2", "0.0", "0.0", "0.0", "3.0"]
 
   wait(2s)
+  stake_10 = post_selector(Village.iunu.stones + 9)
   merit = tab.bounding_box(css(".villagers > g:nth-child(5)"))
-  expect tab.bounding_box(css(".post-14 text")).overlaps(merit)
-  expect tab.texts(css(".post-14 text")) == ["10"]
+  expect tab.bounding_box(css("{stake_10} text")).overlaps(merit)
+  expect tab.texts(css("{stake_10} text")) == ["10"]
 
   // SVG paints in order, so whatever comes later is on top.
   expect tab.count(css(".villagers .villager")) == 9 and tab.count(css(".villagers ~ .post")) == 15

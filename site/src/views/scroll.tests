@@ -1,7 +1,7 @@
 import test_tabs { BrowserTab, css, wait }
 import ../helpers { iunu_flood, lost_corners, stones_of }
 import ../playing { open_in_window, open_iunu, stake_on_the_run, start }
-import ../reading { drawn, position_of }
+import ../reading { drawn, position_of_post, post_selector }
 
 with test_tabs
 
@@ -28,7 +28,7 @@ test "all of Iunu's distances are shown, each on the landmark that it was measur
 
   tab = open_iunu()
   for i, stone in stones_of(estate) {
-    expect position_of(tab, ".post-{i}").distance_to(stone.position()) < 0.001
+    expect position_of_post(tab, i).distance_to(stone.position()) < 0.001
   }
 
   for corner in corners {
@@ -36,7 +36,7 @@ test "all of Iunu's distances are shown, each on the landmark that it was measur
       == corner.clues.map(clue => "{clue.knots} knots from {names[clue.from]}")
     expect tab.count(css(".distance")) == corner.clues.size
     for index, clue in corner.clues {
-      (post, line) = (".post-{clue.from}", ".measures .measure-{index}")
+      (post, line) = (post_selector(clue.from), ".measures .measure-{index}")
       expect tab.texts(css("{post} .distance.measure-{index}")) == ["{clue.knots}"]
       if clue.from < 5 {
         expect drawn(tab, "{line} .sign", "d") == drawn(tab, "{post} .sign", "d")
