@@ -1,10 +1,13 @@
 import icons { Icon }
 import widgets/dialog
 import widgets/tooltips
+import ./bests
+import ./frames  // Importing it starts its loop.
 import ./game
 import ./progress { Progress }
 import ./sound
 import ./steering
+import ./travel
 import ./views/board { Board }
 import ./views/challenge { Challenge }
 import ./views/dock { Dock }
@@ -17,7 +20,7 @@ import ./views/villages { Onward, Villages }
 import ./views/welcome { Welcome }
 
 // A friendly never changes a saved best, since save_best can't be called during one.
-claim never uses Progress.add except [game.save_best]
+claim never uses Progress.add except [bests.save_best]
 
 view Page() {
   <div class="game light" on.keydown={press(event)} on.keyup={steering.release_key(event)}>
@@ -31,7 +34,7 @@ view Page() {
       <div
         class="stage"
         role="presentation"
-        on.click={if game.phase == :watching { game.take_the_rope() }}
+        on.click={if game.phase == :watching { travel.visit_next_village() }}
       >
         <Board/>
         <Dock/>

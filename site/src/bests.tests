@@ -43,11 +43,11 @@ test "play resumes at the first village that has no scarab, or else at Abu" {
 test "a poor survey leaves the bests alone, even those that another tab has just saved" {
   tab = start()
   botch(tab)
-  saved = `{"bests":{"abu":{"scarabs":3,"seconds":74},"iunu":{"scarabs":2,"seconds":300}}}`
-  tab.store(:local, "progress", saved, is_heard: each(true, false))
+  bests = `{"bests":{"abu":{"scarabs":3,"seconds":74},"iunu":{"scarabs":2,"seconds":300}}}`
+  tab.store(:local, "progress", bests, is_heard: each(true, false))
   tab.click("Call farmers")
   expect tab.name_of(css("aside .scarabs")) == "0 of 3 scarabs"
-  expect tab.stored(:local, "progress") == saved
+  expect tab.stored(:local, "progress") == bests
   tab.reload()
   expect tab.name_of(css("#best-abu")) == "3 of 3 scarabs, and the sun"
   expect tab.name_of(css("#best-iunu")) == "2 of 3 scarabs"
@@ -58,11 +58,11 @@ test "a best that's already saved outlasts a quicker survey that leaves someone 
 
   // It's stored once she has begun, since a village that has a best gets a new flood.
   tab = open_iunu()
-  saved = `{"bests":{"iunu":{"scarabs":3,"seconds":200}}}`
-  tab.store(:local, "progress", saved)
+  bests = `{"bests":{"iunu":{"scarabs":3,"seconds":200}}}`
+  tab.store(:local, "progress", bests)
   stake_iunu_with(tab, [(6, at(20.5, 5.3))])
   expect tab.name_of(css("aside .scarabs")) == "1 of 3 scarabs"
-    and tab.stored(:local, "progress") == saved
+    and tab.stored(:local, "progress") == bests
   expect tab.name_of(css("#best-iunu")) == "3 of 3 scarabs, and the sun"
 }
 

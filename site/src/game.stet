@@ -1,23 +1,14 @@
-// The game that's being played, and the loop that moves it on.
-import router
-import storage
-import widgets/dialog
+// The survey that's on the screen, and what the controls do to it. To start one, see travel.stet.
+import ./bests
+import ./demonstration { opening_flood, opening_scene }
 import ./finish { Finish }
-import ./flood { Flood, FloodNumber }
-import ./link
+import ./flood { Flood }
 import ./master
 import ./pose { Pose }
-import ./progress { Progress, Revealed, Score }
 import ./race { Race }
 import ./steering
 import ./survey { Survey }
 import ./verdict { Verdict }
-import ./village { Village }
-
-const leaving_question = "Leave this survey unfinished?"
-
-// The master shows her skill on other fields than the player will get.
-const opening_flood = Flood { village: :abu, number: 144 }
 
 pub type Phase = watching | surveying | judged(Finish)
 
@@ -27,13 +18,8 @@ pub var survey = opening_scene()
 pub var pose = Pose {}
 pub var is_friendly = false
 pub var rival: Finish? = none
-pub var is_link_damaged = false
-
-live saved = storage.slot("progress", Progress {})
-live revealed = storage.slot("revealed", Revealed {})
 
 pub live village = @current_flood.village
-pub live progress = @saved.value
 pub live seconds_taken = @survey.clock.reading()
 pub live held_rope = @survey.runner.tether.rope
 
@@ -52,62 +38,9 @@ live estate = @survey.estate
 live posts = @survey.posts.spots
 live is_complete = @survey.is_complete()
 
-// A survey isn't saved, so each way of leaving one asks first if this is true.
-live has_work = @phase == :surveying and @survey.has_work()
-
-// The page opens with the master in mid-swing.
-fn opening_scene() -> Survey { master.survey_for(opening_flood.estate(), 9.0) }
-
-pub fn take_the_rope() { start(@progress.next_village()) }
-
-pub action travel(to: Village) {
-  skip if running
-
-  if @has_work {
-    steering.release_all()
-    if not await dialog.confirm(leaving_question, accept: "Leave", decline: "Stay") {
-      return Window.focus("map")
-    }
-  }
-
-  start(to)
-}
-
-task guard_work {
-  run while @has_work
-
-  await router.ask_before_leaving(leaving_question)
-}
-
-fn has_link() -> Bool {
-  router.query("flood") is not none or router.query("rival") is not none
-}
-
-task follow_link {
-  if not has_link() { return }
-  if link.read(router.query("flood"), router.query("rival")) is some(found) {
-    against = found.rival.map(stakes => Finish(found.flood.estate(), stakes))
-    begin(found.flood, friendly: true, against)
-  } else {
-    @is_link_damaged = true
-  }
-}
-
-// Starts an ordinary survey. Once a verdict has given the first flood's corners away, each visit
-// brings a new one.
-pub fn start(chosen: Village) {
-  if has_link() { router.replace("/") }
-  is_first = @progress.best(chosen) is none and not @revealed.value.has(chosen)
-  begin(Flood { village: chosen, number: if is_first { chosen.seed } else { random_number() } })
-}
-
-pub fn rematch() {
-  :judged(finished) = @phase else return
-  begin(@current_flood, friendly: true, @rival else finished)
-}
-
-fn begin(chosen: Flood, friendly: Bool = false, take against: Finish? = none) {
-  lay_out_land(chosen)
+// Hands the player the rope at once, and asks nothing first.
+pub fn start_survey(chosen: Flood, friendly: Bool = false, take against: Finish? = none) {
+  show_clean_mud(chosen)
   @is_friendly = friendly
   @rival = against
   steering.release_all()
@@ -115,12 +48,17 @@ fn begin(chosen: Flood, friendly: Bool = false, take against: Finish? = none) {
   Window.focus("map")
 }
 
-fn random_number() -> FloodNumber { Random.below(1_000_000_000) }
-
-fn lay_out_land(chosen: Flood) {
+// Swaps the land for this flood's, and leaves the rope with whoever has it.
+pub fn show_clean_mud(chosen: Flood) {
   @current_flood = chosen
   @survey = Survey(chosen.estate())
   @pose = Pose {}
+}
+
+pub fn advance(seconds: F64) {
+  heading = if @phase == :watching { master.act(edit @survey) } else { steering.wanted }
+  @survey.advance(heading, seconds)
+  @pose.follow(@survey.runner, seconds)
 }
 
 pub fn work_rope() { @survey.work_rope() }
@@ -150,45 +88,6 @@ action settle() {
 
 fn call_farmers() {
   finished = Finish(@survey.estate, @survey.stakes())
-  surveyed = @current_flood
   @phase = :judged(finished)
-  if @is_friendly {
-    @revealed.change(it => it.add(surveyed))
-  } else {
-    save_best(surveyed.village, finished.score)
-  }
-}
-
-// app.stet claims that nothing else adds to the bests.
-pub fn save_best(surveyed: Village, score: Score) {
-  proved require not @is_friendly
-
-  @saved.change(it => it.add(surveyed, score))
-}
-
-task play {
-  run while @phase is not :judged(_) and not travel.running
-
-  var last_frame = await Window.next_frame()
-  loop {
-    now = await Window.next_frame()
-
-    // A hidden tab gets no frames, so a long gap counts as a short one.
-    advance(min(now - last_frame, 100.0) / 1000.0)
-    last_frame = now
-  }
-}
-
-fn advance(seconds: F64) {
-  if @phase == :watching and Window.matches_media("(prefers-reduced-motion: reduce)") { return }
-  heading = if @phase == :watching { master.act(edit @survey) } else { steering.wanted }
-  @survey.advance(heading, seconds)
-  @pose.follow(@survey.runner, seconds)
-}
-
-task repeat_demonstration {
-  run while @phase == :watching and @survey.is_complete()
-
-  await sleep(6s)
-  lay_out_land(Flood { village: :abu, number: random_number() })
+  bests.note_verdict(@current_flood, finished.score)
 }

@@ -30,9 +30,9 @@ test "each way of leaving asks first, just if there's work to lose" {
   if stage == :pulled { tab.press("z") }
   if stage == :judged { tab.click("Call farmers") }
   if exit == :village { tab.click("Survey Iunu") } else { tab.reload() }
-  has_work = stage is :carved | :staked | :pulled | :all_staked
-  expect tab.count(role(:dialog)) == if has_work and exit == :village { 1 } else { 0 }
-  expect tab.browser_messages() == if has_work and exit == :reload { ["Leave site?"] } else { [] }
+  asks = stage is :carved | :staked | :pulled | :all_staked
+  expect tab.count(role(:dialog)) == if asks and exit == :village { 1 } else { 0 }
+  expect tab.browser_messages() == if asks and exit == :reload { ["Leave site?"] } else { [] }
 }
 
 test "leaving a survey half done asks first" {

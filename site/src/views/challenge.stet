@@ -3,6 +3,7 @@ import browser
 import ../finish { Finish }
 import ../game
 import ../link
+import ../travel
 
 pub view Challenge(finish: Finish) {
   var address = ""
@@ -22,7 +23,7 @@ pub view Challenge(finish: Finish) {
   <section>
     <div>
       <button on.click={copy_link()}>"Challenge a friend"</button>
-      <button on.click={game.rematch()}>"Rematch"</button>
+      <button on.click={travel.rematch()}>"Rematch"</button>
     </div>
     <p role="status">{@notice}</p>
     if not @address.is_empty() {

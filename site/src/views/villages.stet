@@ -1,5 +1,7 @@
 // Ways to go to another village.
+import ../bests
 import ../game
+import ../travel
 import ../village { Village }
 import ./awards { Awards }
 
@@ -11,10 +13,10 @@ pub view Villages() {
         aria-label="Survey {village.title}"
         aria-describedby="best-{village.name}"
         aria-current={game.village == village and game.phase != :watching}
-        on.click={game.travel(village)}
+        on.click={travel.visit(village)}
       >
         {village.title}
-        <Awards id="best-{village.name}" score={game.progress.best(village)} village={village}/>
+        <Awards id="best-{village.name}" score={bests.progress.best(village)} village={village}/>
       </button>
     }
   </nav>
@@ -22,11 +24,11 @@ pub view Villages() {
 
 pub view Onward() {
   <footer>
-    <button on.click={game.start(game.village)}>"Flood it again"</button>
+    <button on.click={travel.visit(game.village)}>"Flood it again"</button>
     if game.village.next() is some(next) {
-      <button class="primary" on.click={game.start(next)}>"On to {next.title}"</button>
+      <button class="primary" on.click={travel.visit(next)}>"On to {next.title}"</button>
     } else {
-      <button class="primary" on.click={game.start(:abu)}>"A new year"</button>
+      <button class="primary" on.click={travel.visit(:abu)}>"A new year"</button>
     }
   </footer>
 }

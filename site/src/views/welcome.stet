@@ -1,5 +1,7 @@
 // The papyrus on the first screen, while the master surveyor works on the map.
+import ../address
 import ../game
+import ../travel
 import ./scroll { Measures }
 
 pub view Welcome() {
@@ -13,8 +15,8 @@ pub view Welcome() {
     <li><strong>"Swing"</strong> " out and carve an arc."</li>
     <li><strong>"Stake"</strong> " the spot where arcs cross."</li>
   </ol>
-  <button class="primary" autofocus on.click={game.take_the_rope()}>"Take the rope"</button>
-  if game.is_link_damaged {
+  <button class="primary" autofocus on.click={travel.visit_next_village()}>"Take the rope"</button>
+  if address.is_link_damaged {
     <p class="damaged" role="alert">"That link is damaged, so its survey can't be opened."</p>
   }
   if not game.survey.is_complete() {
