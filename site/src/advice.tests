@@ -1,7 +1,6 @@
-import ./flood { Estate }
+import ./flood { Estate, Flood }
 import ./hazards { Hazards }
 import ./helpers { eye_stone, sun_stone, two_fields, water_stone }
-import ./village { Village }
 
 fn run_to(edit survey: Survey, x: F64, y: F64) { survey.advance(:toward(Vector { x, y }), 6.0) }
 
@@ -46,8 +45,8 @@ fn swing_past(edit survey: Survey, corner: Vector) {
 }
 
 // Does just as he says, and does it well, which has to get every corner staked.
-fn obey_scribe(village: Village, seed: Int) {
-  var survey = Survey(Estate { ..flood.recede(village, seed), hazards: Hazards {} })
+fn obey_scribe(flood: Flood) {
+  var survey = Survey(Estate { ..flood.estate(), hazards: Hazards {} })
   for _ in 0..100 {
     corner =
       (survey.estate.record.landmarks.get(survey.posts.spots.size) else break).spot.position()
@@ -75,9 +74,11 @@ fn obey_scribe(village: Village, seed: Int) {
   expect advise(survey) == :call_farmers
 }
 
-test "he's content with a short arc where the land has no room for more" { obey_scribe(:iunu, 1) }
+test "he's content with a short arc where the land has no room for more" {
+  obey_scribe(Flood { village: :iunu, number: 1 })
+}
 
-test "whoever does as he says gets every corner staked" (village: Village, seed: u32) {
+test "whoever does as he says gets every corner staked" (flood: Flood) {
   set_time_limit(240s)
-  obey_scribe(village, seed)
+  obey_scribe(flood)
 }

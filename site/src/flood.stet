@@ -28,11 +28,15 @@ pub type FloodNumber = Int where 0 <= it <= 999_999_999
 // This is all that it takes to bring the same fields back.
 pub data Flood { village: Village, number: FloodNumber }
 
-pub fn Flood.estate(self) -> Estate { recede(@village, @number) }
+pub fn Flood.first(village: Village) -> Flood { Flood { village, number: village.first_number } }
 
-// The same seed always gives the same estate.
-pub fn recede(village: Village, seed: Int) -> Estate {
-  var rng = random.new(seed)
+// The same flood always gives the same estate.
+pub fn Flood.estate(self) -> Estate {
+  var rng = random.new(@number)
+  Estate.invent(@village, edit rng)
+}
+
+pub fn Estate.invent(village: Village, edit rng: Rng) -> Estate {
   for _ in 0..max_attempts {
     if attempt(village, edit rng) is some(estate) { return estate }
   }
@@ -139,7 +143,7 @@ fn with_enough_clues(record: Record, crossing: Landmark) -> Landmark? {
 
 // The Record would accept a corner that only a perfect surveyor could find. A player's stakes are
 // a little off, so the clues mustn't come close to fitting anywhere else.
-fn is_plain_to_see(corner: Landmark) -> Bool { corner.has_no_rival(knot * 3 / 4, knot * 2) }
+fn is_plain_to_see(corner: Landmark) -> Bool { corner.is_pinned_down(knot * 3 / 4, knot * 2) }
 
 fn ring_of(clue: Clue) -> Ring {
   Ring { center: clue.origin.position(), radius: F64(clue.knots) }

@@ -8,9 +8,9 @@ fn is_convex_and_clockwise(corners: [Vector]) -> Bool {
   })
 }
 
-test "every flood leaves a village that can be surveyed" (village: Village, seed: u32) {
+test "every flood leaves a village that can be surveyed" (village: Village, number: FloodNumber) {
   set_time_limit(120s)
-  estate = recede(village, seed)
+  estate = Flood { village, number }.estate()
   landmarks = estate.record.landmarks
   expect landmarks.size == (village.columns + 1) * (village.rows + 1)
   expect estate.record.stone_count == village.stones
@@ -30,16 +30,19 @@ test "every flood leaves a village that can be surveyed" (village: Village, seed
   }
 }
 
-test "a seed decides the estate" {
-  expect recede(:waset, 1) == recede(:waset, 1)
-  expect recede(:waset, 1) != recede(:waset, 2)
+fn waset(number: FloodNumber) -> Estate { Flood { village: :waset, number }.estate() }
+
+test "a flood's number decides the estate" {
+  expect waset(1) == waset(1)
+  expect waset(1) != waset(2)
 }
 
-test "the fields fit together, and a stake can go on every corner" (seed: u32) {
+test "the fields fit together, and a stake can go on every corner" (number: FloodNumber) {
   set_time_limit(120s)
   for village in Village.all {
     // The first of these is what every new player gets.
-    for estate in [recede(village, village.seed), recede(village, seed)] {
+    for flood in [Flood.first(village), Flood { village, number }] {
+      estate = flood.estate()
       spots = estate.record.landmarks.map(landmark => landmark.spot.position())
       for i, spot in spots {
         expect estate.fields.any(field => field.corners.has(i))
@@ -59,7 +62,7 @@ test "the fields fit together, and a stake can go on every corner" (seed: u32) {
 test "a flood's number keeps its fields" {
   expect abu_flood.estate().record.landmarks[4..].map(mark => mark.spot)
     == [Spot { x: 50220, y: 138616 }, Spot { x: 130180, y: 136076 }]
-  sums = Village.all.map(village => [0, village.seed, 999_999_999].map(number => {
+  sums = Village.all.map(village => [0, village.first_number, 999_999_999].map(number => {
     Flood { village, number }.estate().record.landmarks.sum(mark => mark.spot.x + 2 * mark.spot.y)
   }))
 

@@ -1,19 +1,26 @@
-import ./flood
+import random
+import ./flood { Flood }
 import ./helpers { two_fields }
 import ./verdict { Verdict }
-import ./village { Village }
 
-test "the record and the rope are enough to survey any village well" (village: Village, seed: u32) {
+test "the record and the rope are enough to survey any village well" (flood: Flood) {
   set_time_limit(240s)
-  survey = survey_for(flood.recede(village, seed), 900.0)
+  survey = survey_for(flood.estate(), 900.0)
   expect survey.is_complete()
   expect Verdict(survey.estate, survey.posts.spots).scarabs() == 3
 }
 
 test "she doesn't come to rest a hair short of where she's carving to" {
   set_time_limit(120s)
-  (village, seed) = each((Village.abu, 656), (Village.abu, 1368), (Village.nekhen, 1544180030))
-  expect survey_for(flood.recede(village, seed), 120.0).is_complete()
+
+  // The last was found with a seed that's too large to be a flood's number.
+  var rng = random.new(1544180030)
+  estate = each(
+    Flood { village: :abu, number: 656 }.estate(),
+    Flood { village: :abu, number: 1368 }.estate(),
+    Estate.invent(:nekhen, edit rng),
+  )
+  expect survey_for(estate, 120.0).is_complete()
 }
 
 // In hundred-thousandths of a knot.

@@ -68,10 +68,11 @@ pub fn Revealed.has(self, village: Village) -> Bool { @villages.has(village.name
 pub fn Revealed.add(edit self, judged: Flood) {
   // Only a village's first flood counts, and none is ever forgotten.
   claim every place: Village {
-    @has(place) == (old @has(place) or judged == Flood { village: place, number: place.seed })
+    @has(place)
+      == (old @has(place) or judged == Flood { village: place, number: place.first_number })
   }
 
-  if judged.number == judged.village.seed and not @has(judged.village) {
+  if judged == Flood.first(judged.village) and not @has(judged.village) {
     @villages.push(judged.village.name)
   }
 }

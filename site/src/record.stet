@@ -68,7 +68,7 @@ pub fn Record.add(edit self, corner: Landmark) -> Bool {
   }
 
   if not fits(corner.spot, corner.clues, slack) { return false }
-  if not corner.has_no_rival(slack, stride) { return false }
+  if not corner.is_pinned_down(slack, stride) { return false }
   @landmarks.push(corner)
   true
 }
@@ -83,18 +83,18 @@ fn fits(spot: Spot, clues: [Clue], within: Slack) -> Bool {
 }
 
 // Whether all the spots that fit the clues, to `within`, are `near` the corner.
-pub fn Landmark.has_no_rival(self, within: Slack, near: Length) -> Bool {
+pub fn Landmark.is_pinned_down(self, within: Slack, near: Length) -> Bool {
   claim result == every spot: Spot {
     if fits(spot, @clues, within) { spot.is_within(near, @spot) }
   }
 
   whole = Plot { west: 0, east: land.width * knot, north: 0, south: land.height * knot }
-  @has_no_rival_in(whole, within, near)
+  @is_pinned_down_in(whole, within, near)
 }
 
 // There are billions of spots, so this clears a whole plot at once where it can, and otherwise
 // halves it.
-fn Landmark.has_no_rival_in(self, plot: Plot, within: Slack, near: Length) -> Bool {
+fn Landmark.is_pinned_down_in(self, plot: Plot, within: Slack, near: Length) -> Bool {
   claim result == every spot: Spot {
     if plot.has(spot) and fits(spot, @clues, within) { spot.is_within(near, @spot) }
   }
@@ -106,12 +106,12 @@ fn Landmark.has_no_rival_in(self, plot: Plot, within: Slack, near: Length) -> Bo
 
   (first, second) = plot.halves() else {
     // This is a single spot, which is far from the corner and misses no clue.
-    spec rival = Spot { x: plot.west, y: plot.north }
-    prove plot.has(rival) and fits(rival, @clues, within) and not rival.is_within(near, @spot)
+    spec stray = Spot { x: plot.west, y: plot.north }
+    prove plot.has(stray) and fits(stray, @clues, within) and not stray.is_within(near, @spot)
     return false
   }
 
-  @has_no_rival_in(first, within, near) and @has_no_rival_in(second, within, near)
+  @is_pinned_down_in(first, within, near) and @is_pinned_down_in(second, within, near)
 }
 
 fn Clue.misses(self, plot: Plot, within: Slack) -> Bool {

@@ -13,9 +13,7 @@ pub action visit(village: Village) {
   if leaving.has_work and not await leaving.confirm() { return }
   address.remove_link()
   is_used = bests.is_first_flood_used(village)
-  game.start_survey(
-    if is_used { random_flood(village) } else { Flood { village, number: village.seed } }
-  )
+  game.start_survey(if is_used { random_flood(village) } else { Flood.first(village) })
 }
 
 pub fn visit_next_village() { visit(bests.progress.next_village()) }

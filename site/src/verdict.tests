@@ -1,5 +1,5 @@
 import random
-import ./flood
+import ./flood { Flood, FloodNumber }
 import ./helpers { at, iunu_flood, iunu_stakes, stones_of, true_spots, two_fields }
 import ./offcuts { area_of, covers, ground_lost, middle_of, rounds_to }
 import ./polygon { Patch }
@@ -135,11 +135,11 @@ table Care | reach: F64 {
   wild     | 26.0
 }
 
-test "in every village, everyone complains of their own ground" (seed: u32, care: Care) {
+test "in every village, everyone complains of their own ground" (number: FloodNumber, care: Care) {
   set_time_limit(120s)
-  var rng = random.new(seed)
+  var rng = random.new(number)
   for village in Village.all {
-    estate = flood.recede(village, seed)
+    estate = Flood { village, number }.estate()
     var posts = true_spots(estate)
     for edit stake in posts[village.stones..] {
       slip = Vector { x: rng.float() * 2.0 - 1.0, y: rng.float() * 2.0 - 1.0 } * care.reach

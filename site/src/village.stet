@@ -1,10 +1,10 @@
 import ./flood { FloodNumber }
 
 // The villages, in the order that the flood reaches them. Each has a grid of fields that spans
-// `width` by `height` knots, and some of the grid's corners still have their stones. `seed` gives
-// the fields of a first visit, and `daylight` is the seconds until sunset.
+// `width` by `height` knots, and some of the grid's corners still have their stones. `first_number`
+// is the flood of a first visit, and `daylight` is the seconds until sunset.
 pub table Village | title: Str | columns: Int | rows: Int | width: F64 | height: F64 | stones: Size
-    | seed: FloodNumber | daylight: Int | pools: Size | hippos: Size {
+    | first_number: FloodNumber | daylight: Int | pools: Size | hippos: Size {
   abu    | "Abu"    | 2 | 1 | 17.0 | 10.0 | 4 | 3 | 75  | 0 | 0
   nekhen | "Nekhen" | 3 | 1 | 20.0 | 10.0 | 4 | 5 | 120 | 2 | 0
   waset  | "Waset"  | 2 | 2 | 18.0 | 13.4 | 4 | 8 | 150 | 2 | 1
