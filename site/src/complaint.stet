@@ -58,5 +58,3 @@ pub fn lost_patches(patches: [Patch]) -> List<Patch> {
 fn area_of(patches: [Patch]) -> Area {
   (patches.sum(patch => patch.area) * 10.0).round().to_int_clamped(0, whole_land)
 }
-
-pub fn square_knots(area: Int) -> Text { "{area / 10}.{area % 10}" }

@@ -1,11 +1,11 @@
 // The staked fields, drawn over the true ones, with each farmer standing in their own.
-import ../complaint { square_knots }
 import ../finish { Finish }
 import ../land
 import ../polygon { Polygon }
 import ../vector { Vector }
 import ../verdict { Hearing, Person, Verdict }
 import ./drawing { points, stand_at }
+import ./figures { from_tenths }
 import ./people { Face, label_of }
 
 pub view Fields(verdict: Verdict, rival: Finish?) {
@@ -67,7 +67,7 @@ view Villager(hearing: Hearing, position: Vector) {
       </g>
       <rect x="-39" y="14" width="78" height="36" rx="6"/>
       <text class="name" y="29">{label_of(hearing.person)}</text>
-      <text y="44">"lost {square_knots(@complaint.lost)}"</text>
+      <text y="44">"lost {from_tenths(@complaint.lost)}"</text>
     </g>
   </g>
 }

@@ -1,10 +1,9 @@
 // What the papyrus says during a friendly, and of who won a challenge.
-import ../complaint { square_knots }
 import ../finish { Finish }
 import ../progress { Score }
 import ../race { Lead, Outcome, Race, outcome }
 import ../verdict { Scarabs }
-import ./sundial { clock_time }
+import ./figures { clock_time, from_tenths }
 
 table scarab_words(scarabs: Scarabs) -> Str {
   3    => "three scarabs"
@@ -63,7 +62,7 @@ pub view Winner(hers: Finish, rival: Finish) {
   <section class="friendly">
     <strong class="winner">{outcome_words(outcome(hers, rival))}</strong>
     <p>
-      "The rival earned {score_words(rival.score)}, with {square_knots(rival.verdict.total_lost())} lost."
+      "The rival earned {score_words(rival.score)}, with {from_tenths(rival.verdict.total_lost())} lost."
     </p>
   </section>
 }

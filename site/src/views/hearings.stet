@@ -1,15 +1,14 @@
 // The papyrus after a survey, with what everyone has to say about it.
-import ../complaint { square_knots }
 import ../finish { Finish }
 import ../flood { Flood }
 import ../progress { Score }
 import ../verdict { Hearing, Scarabs, Verdict }
 import ../village { Village }
 import ./awards { Awards }
+import ./figures { clock_time, from_tenths }
 import ./friendly { Winner }
 import ./misses { Misses }
 import ./people { Face, name_of, saying }
-import ./sundial { clock_time }
 
 table headline(scarabs: Scarabs) -> Str {
   3    => "Ma'at is restored"
@@ -40,9 +39,9 @@ view Heading(verdict: Verdict, score: Score, village: Village) {
     <Awards score={score} village={village}/>
     <h2>{headline(verdict.scarabs())}</h2>
     <p class="total">
-      "{square_knots(verdict.total_lost())} square knots lost in all."
+      "{from_tenths(verdict.total_lost())} square knots lost in all."
       if @shortfall.allowance is some(most) {
-        " The next scarab takes {square_knots(most)} or less."
+        " The next scarab takes {from_tenths(most)} or less."
       }
       if @shortfall.objector is some(objector) {
         mood = objector.mood
@@ -72,7 +71,7 @@ view Speech(hearing: Hearing) {
       <strong class="mood">"{name_of(hearing.person)} is {@complaint.mood.name}"</strong>
       <q>{saying(hearing.person, @complaint.mood)}</q>
       <small class="areas">
-        "Lost {square_knots(@complaint.lost)}, gained {square_knots(@complaint.gained)}"
+        "Lost {from_tenths(@complaint.lost)}, gained {from_tenths(@complaint.gained)}"
       </small>
     </div>
   </li>

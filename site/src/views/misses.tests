@@ -27,6 +27,7 @@ test "each stake's miss is listed, and one that stands on a farmer is drawn over
   expect tab.texts(css(".misses td:first-child")) == List.filled_by(10, i => "Stake {i + 1}")
   expect tab.texts(css(".misses td:last-child"))
     == ["0.0", "0.0", "0.0", "0.0", "0.0", "2.2", "0.0", "0.0", "0.0", "3.0"]
+  expect tab.bounding_box(css(".misses")) == tab.bounding_box(css(".misses table"))
 
   wait(2s)
   stake_10 = post_selector(Village.iunu.stones + 9)

@@ -1,7 +1,6 @@
 // The sun crosses the sky while she works. She may go on after it has set.
 import math { pi }
-
-pub fn clock_time(seconds: Int) -> Text { "{seconds / 60}:{(seconds % 60).zero_pad(2)}" }
+import ./figures { clock_time }
 
 pub view Sundial(seconds: Int, daylight: Int) {
   live angle = pi * min(F64(seconds) / F64(daylight), 1.0)
