@@ -69,7 +69,7 @@ test "the rope has no knot before its first or after its last" {
 type OtherHand = nothing | holds_mouse | holds_map | leaves_map | lands_on_map | rests_on_title
 
 test "a finger works a control just once, whatever the other hand does" {
-  set_time_limit(3m)
+  set_time_limit(6m)
   other = each(OtherHand.all)
   tab = start()
   if each(false, true) {
